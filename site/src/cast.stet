@@ -1,0 +1,39 @@
+// The story's two characters can change from night to night, so everything that's said about them
+// is written with blanks: [companion], [danger], and [Danger] for the start of a sentence.
+import ./details { Detail }
+
+pub data Cast { companion: Detail = :fox, danger: Detail = :dragon }
+
+// The cast after these details have been told, in this order.
+pub fn Cast.of(details: [Detail]) -> Cast {
+  var cast = Cast {}
+  for detail in details {
+    if detail.part == :companion { cast.companion = detail }
+    if detail.part == :danger { cast.danger = detail }
+  }
+
+  cast
+}
+
+pub fn Cast.fill(self, script: Str) -> Text {
+  script
+    .replace("[companion]", name(@companion))
+    .replace("[danger]", "the {name(@danger)}")
+    .replace("[Danger]", "The {name(@danger)}")
+}
+
+table name(character: Detail) -> Str {
+  :fox    => "Fox"
+  :bear   => "Bear"
+  :owl    => "Owl"
+  :dragon => "Dragon"
+  :giant  => "Giant"
+  :storm  => "Storm"
+  else    => ""
+}
+
+test "the blanks are filled with the latest characters" {
+  cast = Cast.of([:fox, :sea, :giant, :owl])
+  expect cast.fill("[Danger] saw [companion], and [companion] saw [danger].")
+    == "The Giant saw Owl, and Owl saw the Giant."
+}
