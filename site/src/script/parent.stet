@@ -53,7 +53,7 @@ pub table label(detail: Detail) -> Str {
 }
 
 pub table line(detail: Detail) -> Str {
-  :fox         => "One night Nell's bed floated out of the window, with Fox at the end of it, steering with her tail."
+  :fox         => "One night Nell's bed floated out of the window, with Fox at the end of it, doing the steering."
   :bear        => "One night Nell's bed floated out of the window, with Bear at the end of it, making it tip a bit."
   :owl         => "One night Nell's bed floated out of the window, with Owl at the end of it, reading the map."
   :sea         => "They flew over the sea, so low that a whale blew spray on the sheets."
