@@ -70,12 +70,9 @@ pub fn Detail.speaks_to(self, trouble: Trouble) -> Bool { @theme == trouble and 
 // Whether this is the very thing that she needs to hear.
 pub fn Detail.answers(self, trouble: Trouble) -> Bool { @theme == trouble and @boldness == 2 }
 
-// A small change is one move in a part's grid, or a different view from the bed. It's never a
-// small thing to replace a character.
+// A small change is one move in a lesson's grid. The other parts have no grid, and it's only her
+// attachment that makes them hard to change.
 pub fn is_small_change(from: Detail, to: Detail) -> Bool {
-  match from.part {
-    :companion | :danger => false
-    :place => true
-    else => (from.boldness - to.boldness).abs() + (if from.theme == to.theme { 0 } else { 1 }) == 1
-  }
+  if from.theme is none { return true }
+  (from.boldness - to.boldness).abs() + (if from.theme == to.theme { 0 } else { 1 }) == 1
 }

@@ -12,7 +12,6 @@ test "a small change is one move along or across" {
   expect not is_small_change(:hide, :own_up)
 }
 
-test "a new place is a small change, and a new character isn't" {
-  expect is_small_change(:sea, :socks)
-  expect not is_small_change(:fox, :owl) and not is_small_change(:dragon, :storm)
+test "a new place or a new character is one move away" {
+  expect is_small_change(:sea, :socks) and is_small_change(:fox, :owl)
 }

@@ -1,0 +1,145 @@
+// The story as it has been told so far. Only this file can add to it.
+import ./beats { Beat, Correction, Idea, Line, Reply, attachment }
+import ./calendar { Night, your_nights }
+import ./cast { Cast }
+import ./details { Detail, Part, Trouble, is_small_change, part_count }
+import ./script/parent
+import ./temper { Change, Step }
+
+pub const all_beats = your_nights * part_count
+
+// The boldest details don't occur to you until you've been listening to her for most of a week.
+pub const first_bold_night = 7
+
+pub type Tale {
+  pub readonly trouble: Trouble,
+  pub readonly beats: List<Beat>,
+  pub readonly ideas: List<Idea>,
+} where beats.size <= all_beats
+  // Every night has each of the parts once, in order.
+  claim every i, beat in @beats {
+    beat.line.night == i / part_count + 1 and Int(beat.line.detail.part) == i % part_count
+  }
+  // A correction quotes a line that you really told on an earlier night, word for word, and it's
+  // the detail that you then went back to.
+  claim every i, beat in @beats {
+    if beat.reply is :corrects(correction) {
+      (any j in 0..i { @beats[j].line == correction.quote })
+        and correction.quote.night < beat.line.night
+        and correction.quote.detail == beat.line.detail
+    }
+  }
+  // The story never changes unless she accepts the change.
+  claim every i in part_count..@beats.size {
+    (@beats[i].line.detail != @beats[i - part_count].line.detail)
+      == (@beats[i].reply is :accepts(_))
+  }
+
+pub fn Tale.new(trouble: Trouble) -> Tale { Tale { trouble, beats: [], ideas: [] } }
+
+pub fn Tale.is_finished(self) -> Bool { @beats.size == all_beats }
+
+// The night and the part that the next line will belong to.
+pub fn Tale.next_night(self) -> Night { @beats.size / part_count + 1 }
+pub fn Tale.next_part(self) -> Part { Part.all[@beats.size % part_count] }
+
+pub fn Tale.beats_of(self, night: Night) -> List<Beat> {
+  @beats.filter(beat => beat.line.night == night)
+}
+
+// How the next part went last night.
+pub fn Tale.last_time(self) -> Line? {
+  if @beats.size < part_count { none } else { @beats[@beats.size - part_count].line }
+}
+
+// The characters as they stood when that night's story ended, or as they stand so far.
+pub fn Tale.cast_on(self, night: Int) -> Cast {
+  Cast.of(@beats.filter(beat => beat.line.night <= night).map(beat => beat.line.detail))
+}
+
+pub fn Tale.has_suggested(self, detail: Detail) -> Bool {
+  @ideas.any(idea => idea.detail == detail)
+}
+
+// Whether you can tell this detail next. You can only see one step of boldness past where the
+// story is, but you can always take up an idea of hers.
+pub fn Tale.is_offered(self, detail: Detail) -> Bool {
+  if @is_finished() or detail.part != @next_part() { return false }
+  last = @last_time() else return detail.boldness == 0
+  if detail.boldness == 0 or detail == last.detail or @has_suggested(detail) { return true }
+  if detail.theme is none { return false }
+  detail.boldness == 1 or (last.detail.boldness > 0 and @next_night() >= first_bold_night)
+}
+
+pub fn Tale.step(self, from: Detail, to: Detail) -> Step {
+  if @has_suggested(to) { :her_idea } else if is_small_change(from, to) { :small } else { :big }
+}
+
+// How many changes you've tried so far in the story that's being told.
+fn Tale.changes_tried(self) -> Int {
+  @beats[@beats.size - @beats.size % part_count..].count(beat => beat.reply is not :listens)
+}
+
+pub fn Tale.weigh(self, from: Detail, to: Detail) -> Change {
+  hearts = attachment(@beats, from)
+  Change { part: from.part, hearts, step: @step(from, to), tried_before: @changes_tried() }
+}
+
+// Tells the next part of the story. It does nothing, and returns false, if that isn't on offer.
+pub fn Tale.tell(edit self, detail: Detail) -> ignorable Bool {
+  claim result == (old self).is_offered(detail)
+  claim if not result { identical(self, old self) }
+
+  // What's been told stays told, so that a quotation can't be made true after the event.
+  claim if result { @beats == old @beats + [(old self).answer(detail)] }
+  claim @trouble == old @trouble
+
+  if not @is_offered(detail) { return false }
+  @beats.push(@answer(detail))
+  true
+}
+
+// What happens if you tell this detail next.
+fn Tale.answer(self, detail: Detail) -> Beat {
+  // On the first night, and when nothing has changed, she never objects.
+  claim if (@last_time()?.detail else detail) == detail {
+    result.line.detail == detail and result.reply is :listens
+  }
+
+  // She decides on a change by her attachment to what would be lost, and by how today went.
+  claim if @last_time() is some(last) and last.detail != detail {
+    change = @weigh(last.detail, detail)
+    change.hearts == attachment(@beats, last.detail)
+      and if temper.accepts(change, calendar.day(@trouble, @next_night())) {
+        result.reply == :accepts(change) and result.line.detail == detail
+      } else {
+        result.reply is :corrects(_) and result.line.detail == last.detail
+      }
+  }
+
+  tried = @line_for(detail)
+  last = @last_time() else return Beat { line: tried, reply: :listens }
+  if detail == last.detail { return Beat { line: tried, reply: :listens } }
+
+  change = @weigh(last.detail, detail)
+  if temper.accepts(change, calendar.day(@trouble, tried.night)) {
+    return Beat { line: tried, reply: :accepts(change) }
+  }
+
+  correction = Correction { change, tried, quote: @first_telling_of(last) }
+  Beat { line: @line_for(last.detail), reply: :corrects(correction) }
+}
+
+fn Tale.line_for(self, detail: Detail) -> Line {
+  night = @next_night()
+  Line { night, detail, words: @cast_on(night).fill(parent.line(detail)) }
+}
+
+// She remembers the first time that you used those very words.
+fn Tale.first_telling_of(self, last: Line) -> Line {
+  for beat in @beats {
+    if beat.line.detail == last.detail and beat.line.words == last.words { return beat.line }
+  }
+
+  last
+}

@@ -1,0 +1,81 @@
+import ./examples { opening, settled, story_of, tell_night }
+
+fn offers(tale: Tale) -> List<Detail> { Detail.all.filter(it => tale.is_offered(it)) }
+
+fn corrections(tale: Tale) -> List<Correction> {
+  tale.beats.filter_map(beat => if beat.reply is :corrects(it) { some(it) } else { none })
+}
+
+test "a detail for the wrong part is refused, and so is a fourteenth night" {
+  var tale = Tale(:left_out)
+  expect not tale.tell(:sea) and tale.beats.is_empty()
+  tale = settled(:left_out, 13)
+  expect tale.is_finished() and not tale.tell(:fox)
+}
+
+test "bolder details are offered a step at a time, and the boldest from the seventh night" {
+  var tale = Tale(:left_out)
+  for detail in opening[..3] { tale.tell(detail) }
+  expect offers(tale) == [:wicked, :greedy, :furious]
+
+  tale = settled(:left_out, 1)
+  tell_night(edit tale, [:showing_off])
+  for night in 3..=7 {
+    var peeked = copy tale
+    for detail in opening[..3] { peeked.tell(detail) }
+    expect offers(peeked).size == if night < 7 { 6 } else { 9 }
+    peeked.tell(:showing_off)
+    expect offers(peeked) == [:hide, :pillow, :flee, :peek, :hold_hands, :wave]
+    tell_night(edit tale, [])
+  }
+}
+
+test "attachment grows with each telling, up to the part's limit" {
+  expect opening.map(it => attachment(settled(:left_out, 1).beats, it)) == [3, 1, 2, 1, 1, 1]
+  expect opening.map(it => attachment(settled(:left_out, 2).beats, it)) == [4, 2, 3, 2, 2, 2]
+  expect opening.map(it => attachment(settled(:left_out, 9).beats, it)) == [4, 2, 4, 3, 4, 3]
+}
+
+test "a detail that's dropped fades, while its replacement grows" {
+  var tale = settled(:left_out, 5)
+  tell_night(edit tale, [:peek])
+  expect attachment(tale.beats, :hide) == 3 and attachment(tale.beats, :peek) == 1
+  tell_night(edit tale, [])
+  expect attachment(tale.beats, :hide) == 2 and attachment(tale.beats, :peek) == 2
+}
+
+test "the change that she resists on Friday is accepted on Saturday, after a good day" {
+  var tale = settled(:left_out, 4)
+  tell_night(edit tale, [:peek])
+  expect story_of(tale, 5) == opening
+  expect attachment(tale.beats, :hide) == 5
+  tell_night(edit tale, [:peek])
+  expect story_of(tale, 6) == [:fox, :sea, :dragon, :wicked, :peek, :dream]
+}
+
+test "she takes two fresh changes in a night, but not a third" {
+  var tale = settled(:left_out, 1)
+  tell_night(edit tale, [:greedy, :flee, :just_two])
+  expect story_of(tale, 2) == [:fox, :sea, :dragon, :greedy, :flee, :dream]
+}
+
+test "a correction quotes the first night on which you used those words" {
+  var tale = settled(:left_out, 1)
+  tell_night(edit tale, [:peek])
+  tell_night(edit tale, [])
+  tell_night(edit tale, [:wave])
+  [correction] = corrections(tale) else panic("she should have objected once")
+  expect correction.tried.words
+    == "So Nell slowed the bed right down, and gave the Dragon a very small wave."
+  expect correction.quote.night == 2
+  expect correction.quote.words
+    == "So Nell lifted one corner of the quilt, switched on her torch, and had a proper look."
+}
+
+test "a quotation keeps the character that it was told with, though that has just changed" {
+  var tale = settled(:left_out, 2)
+  tell_night(edit tale, [:giant, :wave])
+  [correction] = corrections(tale) else panic("she should have objected once")
+  expect correction.quote.words.contains("until the Dragon had gone by")
+  expect tale.beats_of(3)[4].line.words.contains("until the Giant had gone by")
+}
