@@ -3,6 +3,7 @@ import ./beats { Beat, Correction, Idea, Line, Reply, attachment }
 import ./calendar { Night, your_nights }
 import ./cast { Cast }
 import ./details { Detail, Part, Trouble, is_small_change, part_count }
+import ./ideas
 import ./script/parent
 import ./temper { Change, Step }
 
@@ -94,8 +95,19 @@ pub fn Tale.tell(edit self, detail: Detail) -> ignorable Bool {
   claim if result { @beats == old @beats + [(old self).answer(detail)] }
   claim @trouble == old @trouble
 
+  // She has an idea only at the end of a story, and only one, so the page can always show it.
+  claim @ideas == old @ideas
+    or (@beats.size % part_count == 0 and any wish: Detail {
+      @ideas == old @ideas + [Idea { night: (old self).next_night(), detail: wish }]
+    })
+
   if not @is_offered(detail) { return false }
+  night = @next_night()
   @beats.push(@answer(detail))
+  if detail.part == :ending and ideas.suggestion(@trouble, night, @beats, @ideas) is some(wish) {
+    @ideas.push(Idea { night, detail: wish })
+  }
+
   true
 }
 
