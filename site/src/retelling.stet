@@ -1,0 +1,71 @@
+// The story that Nell tells on the last night.
+import ./beats { Idea, Line, attachment }
+import ./calendar { Night }
+import ./details { Detail, Part, Trouble, part_count }
+import ./tale { Tale }
+
+pub type Source = your_telling | her_idea
+
+// One detail of her story, and where and when she got it.
+pub data Piece { detail: Detail, source: Source, night: Night }
+
+spec fn has_real_source(piece: Piece, tale: Tale) -> Bool {
+  match piece.source {
+    :your_telling => any beat in tale.beats {
+      beat.line.detail == piece.detail and beat.line.night == piece.night
+    }
+    :her_idea => any idea in tale.ideas {
+      idea.detail == piece.detail and idea.night == piece.night
+    }
+  }
+}
+
+pub fn her_story(tale: Tale) -> List<Piece> {
+  require tale.beats.size >= part_count
+
+  // It's a whole story, and all of it comes from your tellings or from what she has suggested.
+  claim result.size == part_count
+  claim every i, piece in result { Int(piece.detail.part) == i and has_real_source(piece, tale) }
+
+  Part.all.map(part => piece_for(tale, part))
+}
+
+// She tells the version that she loves best, unless she has thought of something bolder herself.
+fn piece_for(tale: Tale, part: Part) -> Piece {
+  require tale.beats.size >= part_count
+  claim result.detail.part == part and has_real_source(result, tale)
+
+  line = best_loved(tale, part)
+  var piece = Piece { detail: line.detail, source: :your_telling, night: line.night }
+  for idea in tale.ideas {
+    if idea.detail.part != part { continue }
+    is_bolder = idea.detail.boldness > piece.detail.boldness
+    if is_bolder or (idea.detail == piece.detail and idea.night < piece.night) {
+      piece = Piece { detail: idea.detail, source: :her_idea, night: idea.night }
+    }
+  }
+
+  piece
+}
+
+// Returns the first telling of the detail that she's most attached to. In a tie, the detail that
+// she has heard more recently wins.
+fn best_loved(tale: Tale, part: Part) -> Line {
+  require tale.beats.size >= part_count
+  claim result.detail.part == part and any beat in tale.beats { beat.line == result }
+
+  var best = tale.beats[Int(part)].line
+  for beat in tale.beats {
+    if beat.line.detail.part != part { continue }
+    if attachment(tale.beats, beat.line.detail) >= attachment(tale.beats, best.detail) {
+      best = beat.line
+    }
+  }
+
+  tale.beats.first_where(beat => beat.line.detail == best.detail)?.line else best
+}
+
+// How many of the three things that she needed to hear are in her story.
+pub fn needs_met(story: [Piece], trouble: Trouble) -> Int {
+  story.count(piece => piece.detail.answers(trouble))
+}
