@@ -1,0 +1,110 @@
+// Where the player is in the two weeks. A game is saved as its moves, and is loaded by making them
+// again, so no saved text can put into the tale something that wasn't told by the rules.
+import json { Json }
+
+import ./beats { Beat, Correction, Idea }
+import ./calendar { Evening, Night }
+import ./cast { Cast }
+import ./details { Detail, Trouble, part_count }
+import ./tale { Tale }
+import ./ideas
+
+// While `listening`, she has told that many parts of her own story. `talking` comes after it.
+pub type Stage = telling | interrupted | told | lights_out | listening(Int) | talking | morning
+
+pub type Move = tell(Detail) | tell_the_rest | go_on
+
+pub data Save { trouble: Trouble, moves: List<Move> = [] }
+pub Save is Json
+
+pub type Game { pub readonly tale: Tale, pub readonly stage: Stage }
+  // She never tells the story before you've had all of your nights.
+  claim if @stage is :listening(_) | :talking | :morning { @tale.is_finished() }
+
+pub fn Game.load(save: Save) -> Game {
+  var game = Game { tale: Tale(save.trouble), stage: :telling }
+  for move in save.moves { game.play(move) }
+  game
+}
+
+// Returns false, and does nothing, if the move can't be made now.
+pub fn Game.play(edit self, move: Move) -> ignorable Bool {
+  match move {
+    :tell(detail) => @tell(detail)
+    :tell_the_rest => @tell_the_rest()
+    :go_on => @go_on()
+  }
+}
+
+fn Game.tell(edit self, detail: Detail) -> Bool {
+  if @stage != :telling or not @tale.tell(detail) { return false }
+  @stage = if @tale.beats.last()?.reply is some(:corrects(_)) {
+    :interrupted
+  } else {
+    @after_a_line()
+  }
+
+  true
+}
+
+fn Game.tell_the_rest(edit self) -> Bool {
+  if @stage != :telling or @tale.last_time() is none { return false }
+  while @tale.last_time() is some(last) and @tell(last.detail) {}
+  true
+}
+
+fn Game.go_on(edit self) -> Bool {
+  @stage = match @stage {
+    :telling | :morning => return false
+    :interrupted => @after_a_line()
+    :told => :lights_out
+    :lights_out => if @tale.is_finished() { :listening(0) } else { :telling }
+    :listening(count) => if count < part_count { :listening(count + 1) } else { :talking }
+    :talking => :morning
+  }
+
+  true
+}
+
+fn Game.after_a_line(self) -> Stage {
+  if @tale.next_part() == :companion { :told } else { :telling }
+}
+
+pub fn Game.night(self) -> Night {
+  if @stage is :interrupted | :told | :lights_out and @tale.beats.last() is some(beat) {
+    beat.line.night
+  } else {
+    @tale.next_night()
+  }
+}
+
+pub fn Game.evening(self) -> Evening { calendar.evening(@tale.trouble, @night()) }
+
+pub fn Game.tonight(self) -> List<Beat> { @tale.beats_of(@night()) }
+
+pub fn Game.cast(self) -> Cast { @tale.cast_on(@night()) }
+
+// The correction that she's making at this moment.
+pub fn Game.interruption(self) -> Correction? {
+  if @stage == :interrupted and @tale.beats.last()?.reply is some(:corrects(correction)) {
+    correction
+  } else {
+    none
+  }
+}
+
+// How many nights have got as far as lights out, so that you've heard what she had to say then.
+pub fn Game.nights_done(self) -> Int {
+  if @stage == :lights_out { @night() } else { @night() - 1 }
+}
+
+// What she said in the dark that night, unless she had turned to the wall.
+pub fn Game.whisper(self, night: Night) -> Text? {
+  if night > @nights_done() or ideas.has_turned_away(@tale.beats_of(night)) { return none }
+  @tale.cast_on(night).fill(calendar.evening(@tale.trouble, night).whisper)
+}
+
+pub fn Game.idea(self, night: Night) -> Idea? {
+  if night > @nights_done() { return none }
+  @tale.ideas.first_where(idea => idea.night == night)
+}

@@ -1,0 +1,61 @@
+import ./examples { opening }
+
+fn after_first_night() -> Game {
+  Game.load(Save { trouble: :left_out, moves: opening.map(it => Move.tell(it)) + [:go_on, :go_on] })
+}
+
+test "a night goes from the story to lights out, and then to the next evening" {
+  var game = Game.load(Save { trouble: :left_out })
+  expect not game.play(:go_on) and not game.play(:tell_the_rest)
+  for detail in opening { expect game.play(:tell(detail)) }
+  expect game.stage == :told and game.night() == 1 and game.whisper(1) is none
+  expect not game.play(:tell(:fox)) and not game.play(:tell_the_rest)
+  game.play(:go_on)
+  expect game.stage == :lights_out and game.night() == 1
+  expect game.whisper(1) == "That's Fox's place, next to me. It's been Fox's place since nursery."
+  game.play(:go_on)
+  expect game.stage == :telling and game.night() == 2 and game.tonight().is_empty()
+}
+
+test "nothing more can be told until her correction has been heard" {
+  var game = after_first_night()
+  game.play(:tell(:owl))
+  expect game.interruption()?.tried.detail == :owl
+  expect not game.play(:tell(:sea)) and not game.play(:tell_the_rest)
+  game.play(:go_on)
+  expect game.interruption() is none and game.play(:tell(:sea))
+}
+
+test "telling the rest stops at the end of the night" {
+  var game = after_first_night()
+  game.play(:tell(:fox))
+  game.play(:tell(:forest))
+  game.play(:tell_the_rest)
+  expect game.stage == :told
+  expect game.tonight().map(it => it.line.detail)
+    == [:fox, :forest, :dragon, :wicked, :hide, :dream]
+}
+
+test "a correction to the ending stays in its own night, and a second one silences her" {
+  var game = after_first_night()
+  for move in [Move.tell(:owl), :go_on] + opening[1..5].map(it => Move.tell(it)) { game.play(move) }
+  game.play(:tell(:open_window))
+  expect game.stage == :interrupted and game.night() == 2
+  game.play(:go_on)
+  game.play(:go_on)
+  expect game.stage == :lights_out and game.whisper(2) is none
+}
+
+test "any moves at all leave a game that can be played to its end" (save: Save, picks: [u8; 78]) {
+  var game = Game.load(save)
+  for _ in 0..250 {
+    offers = Detail.all.filter(it => game.tale.is_offered(it))
+    if game.stage != :telling {
+      game.play(:go_on)
+    } else {
+      expect game.play(:tell(offers[Int(picks[game.tale.beats.size]) % offers.size]))
+    }
+  }
+
+  expect game.stage == :morning and game.night() == 14
+}
