@@ -36,6 +36,11 @@ pub fn Game.play(edit self, move: Move) -> ignorable Bool {
   }
 }
 
+pub fn Game.allows(self, move: Move) -> Bool {
+  var trial = copy self
+  trial.play(move)
+}
+
 fn Game.tell(edit self, detail: Detail) -> Bool {
   if @stage != :telling or not @tale.tell(detail) { return false }
   @stage = if @tale.beats.last()?.reply is some(:corrects(_)) {

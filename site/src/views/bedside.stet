@@ -1,0 +1,59 @@
+// The words of one night, with whatever you can do next below them.
+import ../calendar { her_night, your_nights }
+import ../game { Game }
+import ../play
+import ../script/nell
+import ./choices { Choices }
+import ./speech { Aside, Nell }
+import ./transcript { Transcript }
+
+pub view Bedside(game: Game) {
+  // At every move the words scroll to their end, and the focus starts afresh in the footer.
+  <Heading night={game.night()}/>
+  <div class="words" role="log" tabindex="0" aria-label="Tonight" follow={play.moves_made}>
+    match game.stage {
+      :telling | :interrupted | :told => <Transcript game={game}/>
+      :lights_out => <LightsOut game={game}/>
+      else => {}
+    }
+  </div>
+  <footer key={play.moves_made}>
+    match game.stage {
+      :telling => <Choices game={game}/>
+      :interrupted => <GoOn label="Rub it out, and tell it her way"/>
+      :told => <GoOn label="Turn out the light"/>
+      :lights_out => <GoOn label="Good night, Nell"/>
+      else => {}
+    }
+  </footer>
+}
+
+view Heading(night: calendar.Night) {
+  <header>
+    <h2>{calendar.weekday(night)}" "<small>"night {night} of {her_night}"</small></h2>
+    <div class="nights" aria-hidden="true">
+      for other in 1..=her_night {
+        <i class.past={other < night} class.tonight={other == night}></i>
+      }
+    </div>
+  </header>
+}
+
+view GoOn(label: Str) {
+  <button class="primary" autofocus on.click={play.make(:go_on)}>{label}</button>
+}
+
+view LightsOut(game: Game) {
+  <div class="dark-room">
+    if game.whisper(game.night()) is some(whisper) {
+      <Aside text="You stay a minute in the dark. You think she's asleep, and then:"/>
+      <Nell>{whisper}</Nell>
+    } else {
+      <Aside text="She has turned to the wall. She had to put you right too often, and whatever she might have told you tonight, she keeps."/>
+    }
+    if game.idea(game.night()) is some(idea) {
+      <Aside text="You've got as far as the door."/>
+      <Nell>{game.cast().fill(nell.suggestion(idea.detail))}</Nell>
+    }
+  </div>
+}

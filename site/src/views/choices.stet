@@ -1,0 +1,59 @@
+// The ways in which you could tell the next part.
+import ../beats { attachment }
+import ../details { Detail }
+import ../game { Game }
+import ../play
+import ../script/parent
+import ../temper { Step }
+import ./speech { HeartRow }
+
+pub view Choices(game: Game) {
+  tale = game.tale
+  last = tale.last_time()?.detail
+  offers = Detail.all.filter(detail => tale.is_offered(detail))
+
+  <div class="question">
+    <h3 id="question">{game.cast().fill(parent.question(tale.next_part()))}</h3>
+    if last is some(usual) { <HeartRow hearts={attachment(tale.beats, usual)}/> }
+  </div>
+  <div class="choices" role="group" aria-labelledby="question">
+    for detail in offers {
+      <Choice
+        label={game.cast().fill(parent.label(detail))}
+        is_usual={last == detail}
+        step={last.map(usual => tale.step(usual, detail))}
+        has_focus={detail == (last else offers[0])}
+        on.choose={play.make(:tell(detail))}
+      />
+    }
+  </div>
+  if last is not none {
+    <button class="link rest" on.click={play.make(:tell_the_rest)}>
+      if tale.next_part() == :companion {
+        "Tell it all like last time"
+      } else {
+        "Tell the rest like last time"
+      }
+    </button>
+  }
+}
+
+// `step` is none on the first night, when there's nothing to change.
+view Choice(label: Str, is_usual: Bool, step: Step?, has_focus: Bool, on.choose) {
+  kind = if is_usual { "usual" } else { step?.name else "first" }
+
+  <button class="plain choice" data-kind={kind} autofocus={has_focus} on.click={on.choose()}>
+    <span class="label">{label}</span>
+    if step is some(size) {
+      <small>
+        if is_usual { "like last time" } else { {caption(size)} }
+      </small>
+    }
+  </button>
+}
+
+table caption(step: Step) -> Str {
+  :her_idea => "her idea"
+  :small    => "small change"
+  :big      => "big leap"
+}

@@ -1,0 +1,20 @@
+// The kinds of thing that appear on the page as the night goes on.
+import icons { Icon }
+
+import ../temper { Hearts, max_hearts }
+
+// Something that Nell says aloud.
+pub view Nell(children: view()) {
+  <p class="nell"><span class="sr-only">"Nell: "</span>children()</p>
+}
+
+// Something that you see her do.
+pub view Aside(text: Str) {
+  if not text.is_empty() { <p class="aside">{text}</p> }
+}
+
+pub view HeartRow(hearts: Hearts) {
+  <span class="hearts" role="img" aria-label="Attachment {hearts} of {max_hearts}">
+    for i in 0..max_hearts { <Icon name={icons.heart} class.full={i < hearts}/> }
+  </span>
+}
