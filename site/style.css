@@ -5,7 +5,6 @@
 :root {
   color-scheme: dark;
   --font-story: "Iowan Old Style", "Palatino Linotype", Palatino, Georgia, "Liberation Serif", serif;
-  --font-heading: var(--font-story);
   --wall: #1e2150;
   --night: #14142e;
   --raised: #23234a;
@@ -18,6 +17,8 @@
 }
 
 body { background: var(--night); color: var(--cream); }
+h1, h2, h3 { font-family: var(--font-story); }
+h1, h2, h3, p { margin: 0; }
 
 .bedroom {
   display: grid;

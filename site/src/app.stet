@@ -1,9 +1,13 @@
+import ./picture/room { Room }
 import ./play
+import ./pose
 import ./views/bedside { Bedside }
 
 view Page() {
   <main class="bedroom dark">
-    <div class="picture"></div>
+    <div class="picture">
+      <Room nell={play.current.map(game => pose.of(game)) else :listening}><g></g></Room>
+    </div>
     <section class="bedside">
       if play.current is some(game) { <Bedside game={game}/> } else { <Welcome/> }
     </section>

@@ -121,3 +121,17 @@ test "a night can be told with the Enter key alone" {
 
   expect told.is_empty() and tab.texts(css("h2")) == ["Wednesday night 3 of 14"]
 }
+
+test "Nell's face follows the day, a correction and the lamp" {
+  tab = open_game(:left_out, nights(3))
+  expect tab.attribute(css(".furniture"), "aria-label")
+    == "Nell has the quilt pulled up to her nose."
+  choose(tab, ["Owl"])
+  expect tab.attribute(css(".furniture"), "aria-label") == "Nell has sat up, frowning."
+  press(tab, "Rub it out, and tell it her way")
+  press(tab, "Tell the rest like last time")
+  expect tab.count(css(".unlit")) == 0
+  press(tab, "Turn out the light")
+  expect tab.attribute(css(".furniture"), "aria-label") == "Nell's eyes are closed."
+  expect tab.count(css(".unlit")) == 1
+}
