@@ -1,12 +1,20 @@
+import ./picture/mural { ChalkFilter, Mural }
 import ./picture/room { Room }
 import ./play
 import ./pose
 import ./views/bedside { Bedside }
+import ./wall
+
+// This is on the wall until the player begins.
+const sample = wall.fresh([:fox, :sea, :dragon])
 
 view Page() {
   <main class="bedroom dark">
     <div class="picture">
-      <Room nell={play.current.map(game => pose.of(game)) else :listening}><g></g></Room>
+      <Room nell={play.current.map(game => pose.of(game)) else :listening}>
+        <ChalkFilter/>
+        <Mural marks={play.current.map(game => wall.marks(game)) else sample}/>
+      </Room>
     </div>
     <section class="bedside">
       if play.current is some(game) { <Bedside game={game}/> } else { <Welcome/> }

@@ -2,7 +2,7 @@
 import json
 import test_tabs { BrowserTab, css, open_blank_tab, wait }
 
-import ./details { Trouble }
+import ./details { Detail, Trouble }
 import ./examples { opening }
 import ./game { Move, Save }
 
@@ -36,4 +36,10 @@ pub fn choose(tab: BrowserTab, labels: [Str]) {
 pub fn last_said(tab: BrowserTab) -> Text {
   said = tab.texts(css(".words .nell")).last() else panic("she has said nothing")
   said.strip_prefix("Nell: ") else panic("a screen reader isn't told who's speaking")
+}
+
+// The names of the details that are on the bedroom wall with this finish, in the story's order.
+pub fn on_the_wall(tab: BrowserTab, finish: Str) -> List<Text> {
+  names = Detail.all.map(it => Text(it.name))
+  names.filter(name => tab.count(css(".room .{finish}[data-detail={name}] path")) > 0)
 }
