@@ -17,7 +17,15 @@ test "a refused drawing gives way to hers, and last night's shows faintly" {
   tab = open_game(:left_out, nights(3))
   choose(tab, ["Bear"])
   expect on_the_wall(tab, "refused") == ["bear"] and on_the_wall(tab, "fresh").is_empty()
-  expect on_the_wall(tab, "faint") == ["sea"]
+  expect on_the_wall(tab, "faint") == ["sea", "dragon", "wicked"]
   press(tab, "Rub it out, and tell it her way")
   expect on_the_wall(tab, "refused").is_empty() and on_the_wall(tab, "fresh") == ["fox"]
+}
+
+test "the danger's face follows the reason that you give" {
+  tab = open_game(:left_out, nights(2))
+  choose(tab, ["Fox", "Over the sea", "The Dragon"])
+  expect tab.attribute(css("[data-look]"), "data-look") == "fierce"
+  choose(tab, ["It likes to feel big"])
+  expect tab.attribute(css("[data-look]"), "data-look") == "smug"
 }

@@ -5,7 +5,9 @@ import ../cast { Cast }
 import ../wall { Mark }
 import ./chalk { Shape, Solid, Stroke, star }
 import ./companions { Companion }
+import ./dangers { Danger }
 import ./places { Place }
+import ./reasons { Reason }
 
 // Every mural on the page refers to this, so it's drawn once.
 pub view ChalkFilter() {
@@ -26,10 +28,18 @@ pub view ChalkFilter() {
 }
 
 pub view Mural(marks: List<Mark>) {
+  look = dangers.expression(drawn_over(marks, :reason))
+
   <g class="mural" filter="url(#chalk)" role="img" aria-label={description(marks)}>
     <Sky/>
     <Layer marks={marks} part={:place} at="translate(26 522)">
       view drawing(detail) { <Place detail={detail}/> }
+    </Layer>
+    <Layer marks={marks} part={:danger} at="translate(610 236)">
+      view drawing(detail) { <Danger detail={detail} look={look}/> }
+    </Layer>
+    <Layer marks={marks} part={:reason} at="translate(806 78)">
+      view drawing(detail) { <Reason detail={detail}/> }
     </Layer>
     <g transform="translate(250 285) rotate(-5)">
       <Layer marks={marks} part={:companion} at="translate(52 -6)">
@@ -38,6 +48,11 @@ pub view Mural(marks: List<Mark>) {
       <FlyingBed/>
     </g>
   </g>
+}
+
+// The detail that has been drawn for this part tonight.
+fn drawn_over(marks: [Mark], part: Part) -> Detail? {
+  marks.first_where(mark => mark.detail.part == part and mark.finish != :faint)?.detail
 }
 
 fn description(marks: [Mark]) -> Text {
