@@ -6,7 +6,7 @@ import ./views/bedside { Bedside }
 import ./wall
 
 // This is on the wall until the player begins.
-const sample = wall.fresh([:fox, :sea, :dragon])
+const sample = wall.fresh([:fox, :sea, :dragon, :watching, :wave, :light_on])
 
 view Page() {
   <main class="bedroom dark">

@@ -57,15 +57,15 @@ view Dragon(look: Expression) {
 
 view Giant(look: Expression) {
   <Shape
-    color={:blue}
+    color={:pink}
     d="M-40-18q-58 14-78 78l28 12 26-40-6 88H70l-6-88 26 40 28-12q-20-64-78-78Z"
   />
-  <Shape color={:orange} d={circle(-108, 80, 19) + circle(108, 80, 19)}/>
+  <Shape color={:blue} d={circle(-108, 80, 19) + circle(108, 80, 19)}/>
   <Stroke color={:yellow} d="M-66 76H-14m28 0h52M-14 64h28v24h-28ZM0 20v1m0 20v1"/>
-  <Shape color={:orange} d={circle(-58, -62, 11) + circle(58, -62, 11)}/>
-  <Shape color={:orange} d={circle(0, -62, 56)}/>
+  <Shape color={:blue} d={circle(-58, -62, 11) + circle(58, -62, 11)}/>
+  <Shape color={:blue} d={circle(0, -62, 56)}/>
   <Shape
-    color={:brown}
+    color={:violet}
     d="M-54-84l-14-34 26 6 2-30 24 16 16-24 16 24 24-16 2 30 26-6-14 34q-54-30-108 0Z"
   />
   <Solid color={:yellow} d={star(-28, -116, 9) + star(26, -120, 8)}/>

@@ -6,8 +6,10 @@ import ../wall { Mark }
 import ./chalk { Shape, Solid, Stroke, star }
 import ./companions { Companion }
 import ./dangers { Danger }
+import ./endings { Ending }
 import ./places { Place }
 import ./reasons { Reason }
+import ./rescues { Rescue, Sitting }
 
 // Every mural on the page refers to this, so it's drawn once.
 pub view ChalkFilter() {
@@ -29,13 +31,17 @@ pub view ChalkFilter() {
 
 pub view Mural(marks: List<Mark>) {
   look = dangers.expression(drawn_over(marks, :reason))
+  rescue = drawn_over(marks, :rescue)
+
+  // The braver she is, the smaller the danger gets.
+  danger_size = 1.0 - 0.14 * F64(rescue?.boldness else 0)
 
   <g class="mural" filter="url(#chalk)" role="img" aria-label={description(marks)}>
     <Sky/>
     <Layer marks={marks} part={:place} at="translate(26 522)">
       view drawing(detail) { <Place detail={detail}/> }
     </Layer>
-    <Layer marks={marks} part={:danger} at="translate(610 236)">
+    <Layer marks={marks} part={:danger} at="translate(610 236) scale({danger_size.to_fixed(2)})">
       view drawing(detail) { <Danger detail={detail} look={look}/> }
     </Layer>
     <Layer marks={marks} part={:reason} at="translate(806 78)">
@@ -45,8 +51,18 @@ pub view Mural(marks: List<Mark>) {
       <Layer marks={marks} part={:companion} at="translate(52 -6)">
         view drawing(detail) { <Companion detail={detail}/> }
       </Layer>
+      if rescue is none {
+        <Sitting/>
+      } else {
+        <Layer marks={marks} part={:rescue} at="">
+          view drawing(detail) { <Rescue detail={detail}/> }
+        </Layer>
+      }
       <FlyingBed/>
     </g>
+    <Layer marks={marks} part={:ending} at="translate(796 462)">
+      view drawing(detail) { <Ending detail={detail}/> }
+    </Layer>
   </g>
 }
 
