@@ -3,8 +3,9 @@ import json
 import test_tabs { BrowserTab, css, open_blank_tab, wait }
 
 import ./details { Detail, Trouble }
-import ./examples { opening }
+import ./examples { opening, story_of, tell_night }
 import ./game { Move, Save }
+import ./tale { Tale }
 
 pub fn open_game(trouble: Trouble, moves: List<Move>) -> BrowserTab {
   tab = open_blank_tab()
@@ -17,6 +18,18 @@ pub fn open_game(trouble: Trouble, moves: List<Move>) -> BrowserTab {
 pub fn nights(count: Int) -> List<Move> {
   var moves = opening.map(it => Move.tell(it)) + [:go_on, :go_on]
   for _ in 1..count { moves.extend([:tell_the_rest, :go_on, :go_on]) }
+  moves
+}
+
+// The moves for all thirteen nights, told like last time apart from a change on the given nights.
+pub fn fortnight(trouble: Trouble, changes: [(Int, Detail)]) -> List<Move> {
+  var tale = Tale(trouble), moves = List<Move>()
+  for night in 1..=13 {
+    tell_night(edit tale, changes.filter(it => it.0 == night).map(it => it.1))
+    expect tale.beats_of(night).all(beat => beat.reply is not :corrects(_))
+    moves += story_of(tale, night).map(it => Move.tell(it)) + [:go_on, :go_on]
+  }
+
   moves
 }
 

@@ -1,6 +1,7 @@
 // The story that Nell tells on the last night.
 import ./beats { Idea, Line, attachment }
 import ./calendar { Night }
+import ./cast { Cast }
 import ./details { Detail, Part, Trouble, part_count }
 import ./tale { Tale }
 
@@ -69,3 +70,8 @@ fn best_loved(tale: Tale, part: Part) -> Line {
 pub fn needs_met(story: [Piece], trouble: Trouble) -> Int {
   story.count(piece => piece.detail.answers(trouble))
 }
+
+// Whether she can say outright what's wrong.
+pub fn confides(story: [Piece], trouble: Trouble) -> Bool { needs_met(story, trouble) >= 1 }
+
+pub fn cast_of(story: [Piece]) -> Cast { Cast.of(story.map(piece => piece.detail)) }

@@ -1,9 +1,11 @@
 // The words of one night, with whatever you can do next below them.
-import ../calendar { her_night, your_nights }
+import ../calendar { her_night }
+import ../details { part_count }
 import ../game { Game }
 import ../play
 import ../script/nell
 import ./choices { Choices }
+import ./last_night { HerTelling, WhatSheTook }
 import ./speech { Aside, Nell }
 import ./transcript { Transcript }
 
@@ -14,7 +16,9 @@ pub view Bedside(game: Game) {
     match game.stage {
       :telling | :interrupted | :told => <Transcript game={game}/>
       :lights_out => <LightsOut game={game}/>
-      else => {}
+      :listening(count) => <HerTelling game={game} parts_told={count}/>
+      :talking => <WhatSheTook game={game}/>
+      :morning => {}
     }
   </div>
   <footer key={play.moves_made}>
@@ -23,7 +27,12 @@ pub view Bedside(game: Game) {
       :interrupted => <GoOn label="Rub it out, and tell it her way"/>
       :told => <GoOn label="Turn out the light"/>
       :lights_out => <GoOn label="Good night, Nell"/>
-      else => {}
+      :listening(0) => <GoOn label="Sit in the listening place"/>
+      :listening(count) => <GoOn
+        label={if count < part_count { "And then?" } else { "Say nothing, and wait" }}
+      />
+      :talking => <GoOn label="Tuck her in"/>
+      :morning => {}
     }
   </footer>
 }

@@ -1,0 +1,47 @@
+// Nell tells the story, and then tells you what she thinks it means.
+import ../calendar
+import ../details { lesson_parts }
+import ../game { Game }
+import ../retelling { Piece }
+import ../script/her_telling
+import ../script/lessons
+import ../script/parent
+import ./speech { Aside, Nell }
+import ./transcript { Today }
+
+pub view HerTelling(game: Game, parts_told: Int) {
+  story = retelling.her_story(game.tale)
+  cast = retelling.cast_of(story)
+
+  <Today game={game}/>
+  for i, piece in story[..parts_told] key i {
+    <Nell>{cast.fill(her_telling.line(piece.detail))}</Nell>
+    <p class="reasons source" class.accepted={piece.source == :her_idea}>{provenance(piece)}</p>
+  }
+}
+
+fn provenance(piece: Piece) -> Text {
+  match piece.source {
+    :your_telling => "You first told this on {calendar.full_name(piece.night)}"
+    :her_idea => "Her own idea, from {calendar.full_name(piece.night)}"
+  }
+}
+
+pub view WhatSheTook(game: Game) {
+  trouble = game.tale.trouble
+  story = retelling.her_story(game.tale)
+
+  <Aside text="She puts the chalk back in the tin. She says the next part to the wall."/>
+  <Nell>
+    if retelling.confides(story, trouble) {
+      {lessons.confession(trouble)}
+    } else {
+      {lessons.keeping_it_in}
+    }
+  </Nell>
+  for i, piece in story key i {
+    if not lesson_parts.has(piece.detail.part) { continue }
+    <h3 class="taken-from">{retelling.cast_of(story).fill(parent.label(piece.detail))}</h3>
+    <Nell>{lessons.lesson(piece.detail, trouble)}</Nell>
+  }
+}
