@@ -100,6 +100,18 @@ button.primary:hover { background: #ffd592; }
 .dark-room { display: flex; flex-direction: column; gap: 1rem; margin-block: auto; }
 .dark-room .nell { background: #34356b; color: var(--cream); font-size: 1.15rem; animation: appear 1.2s 0.4s backwards; }
 
+/* The last night, and the morning after. */
+
+.source { margin-top: -0.45rem; }
+.source.accepted { color: var(--mint); }
+.taken-from { margin-top: 0.5rem; color: var(--lamp); font-size: 1.05rem; font-style: italic; font-weight: 400; }
+.outcome { color: var(--lamp); font-size: 1.9rem; font-style: italic; font-weight: 400; line-height: 1.1; }
+.then-and-now { display: grid; grid-template-columns: 1fr 1fr; gap: 0.6rem; }
+.then-and-now figure { margin: 0.4rem 0 0; }
+.then-and-now figcaption { margin-top: 0.3rem; color: var(--hush); font-size: 0.8rem; text-align: center; }
+.who { display: grid; gap: 0.4rem; }
+.who strong { color: var(--lamp); }
+
 /* What you can say next. */
 
 .question { display: flex; justify-content: space-between; align-items: center; gap: 1rem; }

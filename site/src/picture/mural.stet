@@ -66,6 +66,11 @@ pub view Mural(marks: List<Mark>) {
   </g>
 }
 
+// A small copy of a night's wall.
+pub view Thumbnail(details: List<Detail>) {
+  <svg class="thumbnail" viewBox="0 0 900 540"><Mural marks={wall.fresh(details)}/></svg>
+}
+
 // The detail that has been drawn for this part tonight.
 fn drawn_over(marks: [Mark], part: Part) -> Detail? {
   marks.first_where(mark => mark.detail.part == part and mark.finish != :faint)?.detail

@@ -6,21 +6,33 @@ import ../play
 import ../script/nell
 import ./choices { Choices }
 import ./last_night { HerTelling, WhatSheTook }
+import ./morning { Morning }
 import ./speech { Aside, Nell }
 import ./transcript { Transcript }
 
 pub view Bedside(game: Game) {
-  // At every move the words scroll to their end, and the focus starts afresh in the footer.
-  <Heading night={game.night()}/>
-  <div class="words" role="log" tabindex="0" aria-label="Tonight" follow={play.moves_made}>
+  // A conversation scrolls to its end at every move, but the last two pages are read from the top.
+  is_conversation = game.stage is not :talking | :morning
+
+  <Heading night={game.night()} is_over={game.stage == :morning}/>
+  <div
+    class="words"
+    role="log"
+    tabindex="0"
+    aria-label="Tonight"
+    key={(game.night(), game.stage == :talking, game.stage == :morning)}
+    follow={if is_conversation { play.moves_made }}
+  >
     match game.stage {
       :telling | :interrupted | :told => <Transcript game={game}/>
       :lights_out => <LightsOut game={game}/>
       :listening(count) => <HerTelling game={game} parts_told={count}/>
       :talking => <WhatSheTook game={game}/>
-      :morning => {}
+      :morning => <Morning game={game}/>
     }
   </div>
+
+  // The key starts the focus afresh.
   <footer key={play.moves_made}>
     match game.stage {
       :telling => <Choices game={game}/>
@@ -32,14 +44,20 @@ pub view Bedside(game: Game) {
         label={if count < part_count { "And then?" } else { "Say nothing, and wait" }}
       />
       :talking => <GoOn label="Tuck her in"/>
-      :morning => {}
+      :morning => <button class="primary" on.click={play.begin()}>
+        "Begin again, with a different trouble"
+      </button>
     }
   </footer>
 }
 
-view Heading(night: calendar.Night) {
+view Heading(night: calendar.Night, is_over: Bool) {
   <header>
-    <h2>{calendar.weekday(night)}" "<small>"night {night} of {her_night}"</small></h2>
+    if is_over {
+      <h2>"Monday "<small>"at the school gate"</small></h2>
+    } else {
+      <h2>"{calendar.weekday(night)} "<small>"night {night} of {her_night}"</small></h2>
+    }
     <div class="nights" aria-hidden="true">
       for other in 1..=her_night {
         <i class.past={other < night} class.tonight={other == night}></i>

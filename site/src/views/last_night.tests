@@ -1,7 +1,8 @@
 import test_tabs { BrowserTab, css }
 
 import ../browsing { fortnight, on_the_wall, open_game, press }
-import ../details { Detail }
+import ../details { Detail, Trouble }
+import ../game { Move }
 
 with test_tabs
 
@@ -47,4 +48,32 @@ test "the same rescue teaches the wrong lesson to a child with a different troub
   press(tab, "Say nothing, and wait")
   expect tab.texts(css(".nell"))[0].contains("It isn't about anybody")
   expect tab.texts(css(".nell"))[2] == "Nell: I'm going to tell Marnie to STOP playing with Priya."
+}
+
+fn open_morning(trouble: Trouble, changes: [(Int, Detail)]) -> BrowserTab {
+  open_game(trouble, fortnight(trouble, changes) + List.filled(8, Move.go_on))
+}
+
+test "the morning shows what came of it, and who was who" {
+  tab = open_morning(:picked_on, standing_up[..5] + [(13, :owl)])
+  expect tab.texts(css(".outcome")) == ["Most of the way there"]
+  expect tab.texts(css(".needs"))
+    == ["Her story held 2 of the 3 things that she most needed to hear."]
+  expect tab.has_text(css(".line"), "The yellow hat stays in her bag")
+  expect tab.has_text(css(".line"), "the pigeons leave")
+    and tab.has_text(css(".line"), "tells it all")
+  expect tab.texts(css(".who p")) == [
+    "Owl was Theo, her friend, who sees it all and is frightened too.",
+    "The Dragon was Callum, the big boy who picks on her.",
+  ]
+  expect tab.count(css("figure:first-child [data-detail=hide]")) == 1
+  expect tab.count(css("figure:last-child [data-detail=say_stop]")) == 1
+}
+
+test "beginning again clears the wall and brings the next trouble" {
+  tab = open_morning(:left_out, [])
+  expect tab.texts(css(".outcome")) == ["Somewhere safe to land"]
+  press(tab, "Begin again, with a different trouble")
+  expect tab.texts(css("h2")) == ["Monday night 1 of 14"] and on_the_wall(tab, "fresh").is_empty()
+  expect tab.has_text(css(".today"), "yellow hat")
 }

@@ -1,0 +1,42 @@
+// What you see through the school railings on the Monday after.
+import ../details { Detail, Part, Trouble }
+
+pub table title(needs_met: Int) -> Str {
+  0    => "Somewhere safe to land"
+  1    => "A window open a crack"
+  2    => "Most of the way there"
+  else => "She tells it her own way"
+}
+
+// Each of the three lessons decides one sentence, and they read in any combination.
+pub fn sentence(detail: Detail, trouble: Trouble) -> Str {
+  if detail.answers(trouble) {
+    when_it_helped(trouble, detail.part)
+  } else {
+    when_it_did_not(trouble, detail.part)
+  }
+}
+
+table when_it_helped(trouble: Trouble, part: Part) -> Str {
+  :left_out  | :reason => "Marnie is alone by the coats, and for the first time Nell seems to notice."
+  :left_out  | :rescue => "When the two girls go out to play, she walks the whole way across the playground, and says six words."
+  :left_out  | _       => "At home time the long rope comes back untied, and filthy at both ends."
+  :picked_on | :reason => "She wears the yellow hat."
+  :picked_on | :rescue => "By the water fountain a very small person says something so loudly that the pigeons leave, and Theo steps up beside her."
+  :picked_on | _       => "Then she comes back for your hand, and takes you to the office, and tells it all from the beginning."
+  :guilty    | :reason => "Mr Bell is on the gate, and Nell looks right at him. He's only a tired man with glasses on a string."
+  :guilty    | :rescue => "You can't hear what she tells him, but you see him crouch down to listen, and then go to find Sam."
+  :guilty    | _       => "By home time there's a jam jar on his desk. When you shake it, it snows."
+}
+
+table when_it_did_not(trouble: Trouble, part: Part) -> Str {
+  :left_out  | :reason => "Marnie is by the coats, and Nell goes round her as if she had spikes."
+  :left_out  | :rescue => "When the two girls go out to play, she gets halfway across the playground, and the words don't come."
+  :left_out  | _       => "At home time she wants to know who Priya likes best. You'll tell it again tonight."
+  :picked_on | :reason => "The yellow hat stays in her bag, just in case it was the hat."
+  :picked_on | :rescue => "She goes the long way round the water fountain, with Theo a step behind."
+  :picked_on | _       => "She doesn't ask you to come in. You decide to have a word at the office anyway."
+  :guilty    | :reason => "Mr Bell is on the gate, and to Nell he's still about forty feet tall."
+  :guilty    | :rescue => "She stops in front of him, opens her mouth, and says good morning."
+  :guilty    | _       => "The jam jar stays under her bed, half made. You'll tell it again tonight."
+}
