@@ -31,7 +31,7 @@ h1, h2, h3, p { margin: 0; }
 .picture { position: relative; overflow: hidden; background: var(--wall); }
 
 .bedside { display: flex; flex-direction: column; min-height: 0; background: var(--night); }
-.bedside > header { padding: 1.1rem 1.75rem 0.9rem; border-bottom: 1px solid var(--raised); }
+.bedside > header { display: flex; justify-content: space-between; align-items: center; padding: 1.1rem 1.75rem 0.9rem; border-bottom: 1px solid var(--raised); }
 .bedside > footer { display: grid; gap: 0.6rem; padding: 1rem 1.75rem 1.25rem; border-top: 1px solid var(--raised); }
 .bedside h2 { font-size: 1.6rem; font-weight: 400; }
 .bedside h2 small { margin-left: 0.3rem; color: var(--hush); font-size: 1rem; font-style: italic; }
@@ -146,13 +146,26 @@ button.primary:hover { background: #ffd592; }
 .choice[data-kind=big] { border-style: dashed; background: none; }
 .rest { justify-self: center; min-height: 1.75rem; color: var(--lamp); font-size: 0.9rem; }
 
+/* The notebook. */
+
+.tools { display: flex; margin-right: -0.5rem; }
+.tools button { color: var(--hush); }
+dialog { --background: var(--night); --popover: var(--night); --border: var(--edge); background: var(--night); color: var(--cream); }
+dialog.notebook { width: min(34rem, 100vw); max-width: none; scrollbar-color: var(--edge) transparent; }
+.notebook > header { display: flex; justify-content: space-between; align-items: center; }
+.notebook article { display: flex; flex-direction: column; gap: 0.55rem; padding: 0.5rem 0 1.25rem; }
+.notebook h3, .notebook dt { color: var(--lamp); font: italic 1.15rem var(--font-story); }
+.notebook .line { font-size: 1rem; }
+.notebook dl { display: block; }
+.notebook dd { margin: 0.15rem 0 1rem; color: var(--cream); font: 1.05rem/1.4 var(--font-story); }
+
 @media (max-width: 52rem) and (orientation: portrait) {
   .bedroom { grid-template: min(68vw, 33dvh) minmax(0, 1fr) / minmax(0, 1fr); min-height: 40rem; }
-  .bedside > header { display: flex; justify-content: space-between; align-items: center; padding: 0.45rem 1rem; }
+  .bedside > header { padding: 0.35rem 0.4rem 0.45rem 1rem; }
   .bedside > footer { gap: 0.35rem; padding: 0.5rem 1rem 0.6rem; }
   .bedside h2 { font-size: 1.15rem; }
   .bedside h2 small { font-size: 0.85rem; }
-  .nights { gap: 0.2rem; margin: 0; }
+  .nights { gap: 0.25rem; margin-top: 0.15rem; }
   .nights i { width: 0.35rem; height: 0.35rem; }
   .words { gap: 0.55rem; padding: 0.75rem 1rem; }
   .welcome { font-size: 1.08rem; }

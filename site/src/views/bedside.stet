@@ -1,4 +1,7 @@
 // The words of one night, with whatever you can do next below them.
+import icons { Icon }
+import widgets/dialog
+
 import ../calendar { her_night }
 import ../details { part_count }
 import ../game { Game }
@@ -7,6 +10,7 @@ import ../script/nell
 import ./choices { Choices }
 import ./last_night { HerTelling, WhatSheTook }
 import ./morning { Morning }
+import ./notebook { Notebook }
 import ./speech { Aside, Nell }
 import ./transcript { Transcript }
 
@@ -14,7 +18,10 @@ pub view Bedside(game: Game) {
   // A conversation scrolls to its end at every move, but the last two pages are read from the top.
   is_conversation = game.stage is not :talking | :morning
 
-  <Heading night={game.night()} is_over={game.stage == :morning}/>
+  <header>
+    <Heading night={game.night()} is_over={game.stage == :morning}/>
+    <Tools game={game}/>
+  </header>
   <div
     class="words"
     role="log"
@@ -52,7 +59,7 @@ pub view Bedside(game: Game) {
 }
 
 view Heading(night: calendar.Night, is_over: Bool) {
-  <header>
+  <div>
     if is_over {
       <h2>"Monday "<small>"at the school gate"</small></h2>
     } else {
@@ -63,7 +70,19 @@ view Heading(night: calendar.Night, is_over: Bool) {
         <i class.past={other < night} class.tonight={other == night}></i>
       }
     </div>
-  </header>
+  </div>
+}
+
+view Tools(game: Game) {
+  var is_reading = false
+
+  <div class="tools">
+    <button class="ghost" on.click={@is_reading = true}>
+      <Icon name={icons.notebook_pen}/>"Notebook"
+    </button>
+  </div>
+  if @is_reading { <Notebook game={game} on.close={@is_reading = false}/> }
+  <dialog.ConfirmDialog/>
 }
 
 view GoOn(label: Str) {
