@@ -135,3 +135,10 @@ test "Nell's face follows the day, a correction and the lamp" {
   expect tab.attribute(css(".furniture"), "aria-label") == "Nell's eyes are closed."
   expect tab.count(css(".unlit")) == 1
 }
+
+test "a double click on the welcome doesn't choose a companion" {
+  tab = open_tab("/")
+  tab.click("Go upstairs")
+  tab.click("Bear")
+  expect tab.count(css(".line")) == 0
+}

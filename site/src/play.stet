@@ -16,21 +16,25 @@ pub live moves_made = @bookmark.value.save?.moves.size else 0
 
 // The next button appears where the last one was, so the second half of a double click would
 // answer a question that the player hasn't read.
-const pause_after_a_move = 300ms
-
-pub action make(move: Move) {
+action pause() {
   skip if running
 
+  await sleep(300ms)
+}
+
+pub fn make(move: Move) {
+  if pause.running { return }
+  pause()
   @bookmark.change(it => {
     if edit it.save is some(save) and Game.load(save).allows(move) { save.moves.push(move) }
   })
-
-  await sleep(pause_after_a_move)
 }
 
 // The first trouble is chosen at random. After that they take turns, so that none comes twice
 // before the player has met all three.
 pub fn begin() {
+  if pause.running { return }
+  pause()
   index = if @current is some(game) {
     Int(game.tale.trouble) + 1
   } else {

@@ -77,3 +77,10 @@ test "beginning again clears the wall and brings the next trouble" {
   expect tab.texts(css("h2")) == ["Monday night 1 of 14"] and on_the_wall(tab, "fresh").is_empty()
   expect tab.has_text(css(".today"), "yellow hat")
 }
+
+test "a double click on the last night doesn't wipe the ending unread" {
+  tab = open_game(:left_out, fortnight(:left_out, []) + List.filled(7, Move.go_on))
+  tab.click("Tuck her in")
+  tab.click("Begin again, with a different trouble")
+  expect tab.count(css(".outcome")) == 1
+}
