@@ -71,6 +71,9 @@ button.primary:hover { background: #ffd592; }
 .today.good h3 { color: var(--lamp); }
 .today.hard h3 { color: #9cc4ff; }
 
+.tip { display: flex; gap: 0.5rem; color: var(--hush); font-size: 0.85rem; line-height: 1.4; }
+.tip svg { flex: none; margin-top: 0.15em; color: var(--lamp); }
+
 .line, .attempt { font: 1.15rem/1.42 var(--font-story); }
 .line.changed { color: var(--mint); }
 .attempt { color: var(--hush); }

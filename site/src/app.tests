@@ -142,3 +142,9 @@ test "a double click on the welcome doesn't choose a companion" {
   tab.click("Bear")
   expect tab.count(css(".line")) == 0
 }
+
+test "the hearts are explained on the night when they first appear" {
+  expect open_game(:guilty, []).count(css(".tip, .hearts")) == 0
+  tab = open_game(:guilty, nights(1))
+  expect tab.has_text(css(".tip"), "The hearts show") and tab.count(css(".hearts")) == 1
+}

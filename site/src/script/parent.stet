@@ -10,6 +10,16 @@ pub table question(part: Part) -> Str {
   :ending    => "How does it end?"
 }
 
+// These teach the game, each on the night when it starts to matter.
+pub table tip(night: Int) -> Str {
+  2    => "From tonight you can change the story. The hearts show how attached she is to the way it went last time."
+  3    => "A good day leaves more room for change, and so does a part that she asks about. The reason, the rescue and the ending are where a story can help."
+  4    => "After a hard day, she may just need it the same."
+  7    => "You're starting to see what the story could say. A part that you've made braver can now be made braver still."
+  12   => "She'll be telling it herself soon, and a change needs a couple of tellings to stick."
+  else => ""
+}
+
 pub table label(detail: Detail) -> Str {
   :fox         => "Fox"
   :bear        => "Bear"

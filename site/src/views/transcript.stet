@@ -7,14 +7,17 @@ import ../cast { Cast }
 import ../details { Trouble }
 import ../game { Game }
 import ../script/nell
+import ../script/parent
 import ../temper { Change, Day, Mood }
 import ./speech { Aside, HeartRow, Nell }
 
 pub view Transcript(game: Game) {
   trouble = game.tale.trouble
   beats = game.tonight()
+  tip = parent.tip(game.night())
 
   <Today game={game}/>
+  if not tip.is_empty() { <p class="tip"><Icon name={icons.lightbulb}/>{tip}</p> }
   for i, beat in beats key i {
     is_interrupted = game.stage == :interrupted and i == beats.size - 1
     if beat.reply is :corrects(correction) {
