@@ -24,7 +24,7 @@ h1, h2, h3, p { margin: 0; }
   display: grid;
   grid-template: minmax(0, 1fr) / minmax(0, 1fr) clamp(24rem, 36vw, 34rem);
   height: 100dvh;
-  min-height: 32rem;
+  min-height: 22rem;
   color: var(--cream);
 }
 
@@ -81,6 +81,7 @@ button.primary:hover { background: #ffd592; }
 .aside { color: var(--hush); font: italic 1.02rem/1.4 var(--font-story); }
 
 .nell {
+  position: relative;
   align-self: flex-end;
   max-width: 88%;
   padding: 0.55rem 0.9rem;
@@ -162,9 +163,13 @@ dialog.notebook { width: min(34rem, 100vw); max-width: none; scrollbar-color: va
 .notebook dl { display: block; }
 .notebook dd { margin: 0.15rem 0 1rem; color: var(--cream); font: 1.05rem/1.4 var(--font-story); }
 
-@media (max-width: 52rem) and (orientation: portrait) {
-  .bedroom { grid-template: min(68vw, 33dvh) minmax(0, 1fr) / minmax(0, 1fr); min-height: 40rem; }
-  .bedside > header { padding: 0.35rem 0.4rem 0.45rem 1rem; }
+/* In a tall window the picture goes on top, and takes what the words can spare. */
+@media (orientation: portrait) {
+  .bedroom { grid-template: min(86vw, max(33dvh, 100dvh - 34rem)) minmax(0, 1fr) / minmax(0, 1fr); min-height: 40rem; }
+}
+
+@media (max-width: 36rem), (max-height: 32rem) {
+  .bedside > header { padding: 0.35rem 0.75rem 0.45rem 1rem; }
   .bedside > footer { gap: 0.35rem; padding: 0.5rem 1rem 0.6rem; }
   .bedside h2 { font-size: 1.15rem; }
   .bedside h2 small { font-size: 0.85rem; }

@@ -1,3 +1,4 @@
+import ./calendar { her_night }
 import ./picture/mural { ChalkFilter, Mural }
 import ./picture/room { Room }
 import ./play
@@ -12,7 +13,7 @@ view Page() {
   <main class="bedroom dark">
     <div class="picture">
       <Room nell={play.current.map(game => pose.of(game)) else :listening}>
-        <ChalkFilter/>
+        <ChalkFilter is_by_nell={play.current?.night() == her_night}/>
         <Mural marks={play.current.map(game => wall.marks(game)) else sample}/>
       </Room>
     </div>

@@ -1,6 +1,6 @@
 import test_tabs { css, open_tab, wait }
 
-import ./browsing { choose, last_said, nights, open_game, press }
+import ./browsing { choose, fortnight, last_said, nights, open_game, press }
 
 with test_tabs
 
@@ -147,4 +147,13 @@ test "the hearts are explained on the night when they first appear" {
   expect open_game(:guilty, []).count(css(".tip, .hearts")) == 0
   tab = open_game(:guilty, nights(1))
   expect tab.has_text(css(".tip"), "The hearts show") and tab.count(css(".hearts")) == 1
+}
+
+test "on a small phone, all nine choices fit with room left to read" {
+  tab = open_game(:picked_on, fortnight(:picked_on, [(3, :hold_hands)])[..52])
+  tab.resize(360, 640)
+  expect tab.count(css(".choice")) == 9 and not tab.overflows_horizontally(css("html"))
+  last_button = tab.bounding_box(css(".rest"))
+  expect last_button.y + last_button.height <= 640.0
+  expect tab.bounding_box(css(".words")).height > 120.0
 }

@@ -11,14 +11,14 @@ import ./places { Place }
 import ./reasons { Reason }
 import ./rescues { Rescue, Sitting }
 
-// Every mural on the page refers to this, so it's drawn once.
-pub view ChalkFilter() {
+// This gives the wall's lines their grain and their wobble. Nell's hand is shakier than yours.
+pub view ChalkFilter(is_by_nell: Bool) {
   <filter id="chalk" filterUnits="userSpaceOnUse" x="0" y="0" width="900" height="540">
     <feTurbulence type="fractalNoise" baseFrequency="0.035" numOctaves="1" result="tremor"/>
     <feDisplacementMap
       in="SourceGraphic"
       in2="tremor"
-      scale="6"
+      scale={if is_by_nell { 15 } else { 6 }}
       xChannelSelector="R"
       yChannelSelector="G"
       result="shaky"

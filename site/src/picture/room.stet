@@ -42,12 +42,32 @@ pub view Room(nell: Pose, children: view()) {
     <path class="panelling" d="M-1500 660h3900v200h-3900Z"/>
     <path class="sunbeam" d="M1100 -500h500L500 780H-40Z"/>
     <circle class="glow" cx="95" cy="610" r="620" fill="url(#lamplight)"/>
+    <Bunting/>
     children()
     <g class="furniture" role="img" aria-label={pose.description(nell)}>
       <Lamp/>
       <Bed nell={nell}/>
     </g>
   </svg>
+}
+
+const flag_colors: [Literal; 4] = ["#c9687a", "#dfa95c", "#3f7f8f", "#5a5fa6"]
+
+// This hangs above the picture's frame, and fills the top of a tall window.
+view Bunting() {
+  for swag in -1..3 {
+    <g class="bunting" transform="translate({swag * 450} -104)">
+      <path class="string" d="M0 0q225 100 450 0"/>
+      for i in 1..8 {
+        x = i * 450 / 8
+        <path
+          fill={flag_colors[i % 4]}
+          transform="translate({x} {200 * x * (450 - x) / (450 * 450)}) rotate({(4 - i) * 6})"
+          d="M-19 0h38L0 42Z"
+        />
+      }
+    </g>
+  }
 }
 
 view Lamp() {
