@@ -1,6 +1,7 @@
 import test_tabs { css, open_tab, wait }
 
 import ./browsing { choose, fortnight, last_said, nights, open_game, press }
+import ./details { Trouble }
 
 with test_tabs
 
@@ -156,4 +157,37 @@ test "on a small phone, all nine choices fit with room left to read" {
   last_button = tab.bounding_box(css(".rest"))
   expect last_button.y + last_button.height <= 640.0
   expect tab.bounding_box(css(".words")).height > 120.0
+}
+
+test "her greeting keeps the character that she asked for, though you then change it" {
+  tab = open_game(:left_out, nights(5))
+  choose(tab, ["Fox", "Over the sea", "The Storm"])
+  expect tab.texts(css(".nell"))[0]
+    == "Nell: When the Dragon comes, do I always have to do the same thing?"
+  expect tab.texts(css("#question")) == ["Why is the Storm like that?"]
+}
+
+test "the same change strikes home only if it touches her own trouble" {
+  (trouble, answer) = each(
+    (Trouble.left_out, "All on its own? The whole time?"),
+    (Trouble.guilty, "That's a bit nosy."),
+  )
+  tab = open_game(trouble, nights(2))
+  choose(tab, ["Fox", "Over the sea", "The Dragon", "It's been watching"])
+  expect last_said(tab) == answer
+}
+
+test "a refused change leaves her thinking only if it touches her own trouble" {
+  trouble = each(Trouble.left_out, Trouble.guilty)
+  tab = open_game(trouble, nights(3))
+  choose(tab, ["Fox", "Over the sea", "The Dragon", "It's been watching"])
+  is_thinking = tab.is_visible("But she goes on looking at the place where you drew it.")
+  expect is_thinking == (trouble == :left_out)
+}
+
+test "the game goes on when the browser has no room to save it" {
+  tab = open_game(:left_out, nights(1))
+  tab.set_storage_full(true)
+  choose(tab, ["Fox", "Over the sea"])
+  expect tab.count(css(".line")) == 2
 }

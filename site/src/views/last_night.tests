@@ -84,3 +84,27 @@ test "a double click on the last night doesn't wipe the ending unread" {
   tab.click("Begin again, with a different trouble")
   expect tab.count(css(".outcome")) == 1
 }
+
+// She has suggested holding hands, so her story has the companion's name in its rescue.
+test "her telling names her own companion, and the morning compares it with the first night" {
+  tab = open_game(:picked_on, fortnight(:picked_on, [(2, :forest), (13, :owl)]))
+  hear_her_story(tab)
+  expect tab.texts(css(".nell"))[5] == "Nell: So me and Owl held hands, even with the knees."
+  press(tab, "Say nothing, and wait")
+  press(tab, "Tuck her in")
+  expect tab.count(css("figure:first-child [data-detail=sea]")) == 1
+}
+
+test "a danger that came too late isn't the one that the morning explains" {
+  tab = open_morning(:guilty, [(13, :giant)])
+  expect tab.texts(css(".who p"))[1]
+    == "The Dragon was Mr Bell, the teacher whose snow globe she broke."
+}
+
+test "one thing that she needed is enough for her to say what's wrong" {
+  tab = open_game(
+    :guilty,
+    fortnight(:guilty, [(2, :peek), (7, :own_up)]) + List.filled(7, Move.go_on),
+  )
+  expect tab.texts(css(".nell"))[0].contains("It was me that broke Mr Bell's snow globe")
+}
