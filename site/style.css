@@ -28,7 +28,7 @@ h1, h2, h3, p { margin: 0; }
   color: var(--cream);
 }
 
-.picture { position: relative; overflow: hidden; background: var(--wall); }
+.picture { container-type: size; overflow: hidden; background: var(--wall); }
 
 .bedside { display: flex; flex-direction: column; min-height: 0; background: var(--night); }
 .bedside > header { display: flex; justify-content: space-between; align-items: center; padding: 1.1rem 1.75rem 0.9rem; border-bottom: 1px solid var(--raised); }

@@ -20,3 +20,6 @@
 .unlit .lampshade, .daylit .lampshade { fill: #b7a9a6; }
 .daylit { --wall: #35508c; }
 .daylit .sunbeam { opacity: 0.16; }
+
+/* A wider picture would show only the tips of the flags. */
+@container (aspect-ratio > 1.08) { .bunting { display: none; } }
