@@ -3,7 +3,7 @@ import json
 import test_tabs { BrowserTab, css, open_blank_tab, wait }
 
 import ./details { Detail, Trouble }
-import ./examples { opening, story_of, tell_night }
+import ./examples { opening, tell_night }
 import ./game { Move, Save }
 import ./tale { Tale }
 
@@ -22,12 +22,27 @@ pub fn nights(count: Int) -> List<Move> {
 }
 
 // The moves for all thirteen nights, told like last time apart from a change on the given nights.
-pub fn fortnight(trouble: Trouble, changes: [(Int, Detail)]) -> List<Move> {
+// She has to accept each of `changes`, and to stop each of `stopped`.
+pub fn fortnight(
+  trouble: Trouble,
+  changes: [(Int, Detail)],
+  stopped: [(Int, Detail)] = [],
+) -> List<Move> {
   var tale = Tale(trouble), moves = List<Move>()
   for night in 1..=13 {
-    tell_night(edit tale, changes.filter(it => it.0 == night).map(it => it.1))
-    expect tale.beats_of(night).all(beat => beat.reply is not :corrects(_))
-    moves += story_of(tale, night).map(it => Move.tell(it)) + [:go_on, :go_on]
+    tell_night(edit tale, (changes + stopped).filter(it => it.0 == night).map(it => it.1))
+    var corrected = List<(Int, Detail)>()
+    for beat in tale.beats_of(night) {
+      if beat.reply is :corrects(correction) {
+        corrected.push((night, correction.tried.detail))
+        moves.extend([:tell(correction.tried.detail), :go_on])
+      } else {
+        moves.push(:tell(beat.line.detail))
+      }
+    }
+
+    expect corrected == stopped.filter(it => it.0 == night)
+    moves.extend([:go_on, :go_on])
   }
 
   moves

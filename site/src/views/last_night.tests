@@ -1,7 +1,7 @@
 import test_tabs { BrowserTab, css }
 
 import ../browsing { fortnight, on_the_wall, open_game, press }
-import ../details { Detail, Trouble }
+import ../details { Detail, Part, Trouble }
 import ../game { Move }
 
 with test_tabs
@@ -107,4 +107,62 @@ test "one thing that she needed is enough for her to say what's wrong" {
     fortnight(:guilty, [(2, :peek), (7, :own_up)]) + List.filled(7, Move.go_on),
   )
   expect tab.texts(css(".nell"))[0].contains("It was me that broke Mr Bell's snow globe")
+}
+
+// One part of her story, with what the page says of it, and the last thing that she said on the
+// night that it's credited to.
+data Retold { line: Text, source: Text, suggestion: Text }
+
+fn hear_part(tab: BrowserTab, part: Part, credited_night: Int) -> Retold {
+  hear_her_story(tab)
+  line = tab.texts(css(".nell"))[1 + Int(part)]
+  source = tab.texts(css(".source"))[Int(part)]
+  tab.click("Notebook")
+  said = tab.texts(css(".notebook article:nth-last-of-type({credited_night}) .nell"))
+  Retold { line, source, suggestion: said.last() else panic("she said nothing that night") }
+}
+
+// Those of these things that are in her line, but weren't in her suggestion.
+fn Retold.adds(self, things: [Str]) -> List<Text> {
+  things.filter(it => @line.contains(it) and not @suggestion.contains(it)).map(it => Text(it))
+}
+
+test "an idea that you never told has no star unless she suggested one" {
+  reason = hear_part(open_game(:guilty, fortnight(:guilty, [])), :reason, 6)
+  expect reason.source == "Her own idea, from the first Saturday"
+  expect reason.adds(["star"]) == [] and reason.line.contains("lost something")
+}
+
+test "an idea that you never told has no knees unless she suggested them" {
+  rescue = hear_part(open_game(:picked_on, fortnight(:picked_on, [])), :rescue, 10)
+  expect rescue.source == "Her own idea, from the second Wednesday"
+  expect rescue.adds(["knees"]) == [] and rescue.line.contains("held hands")
+}
+
+test "an ending that she stopped, and then suggested, has nothing from the stopped line" {
+  tab = open_game(:guilty, fortnight(:guilty, [(2, :letter)], stopped: [(8, :mend)]))
+  ending = hear_part(tab, :ending, 9)
+  expect ending.source == "Her own idea, from the second Tuesday"
+  expect ending.adds(["glue", "crack", "shone"]) == [] and ending.line.contains("mended")
+}
+
+test "a rescue that she stopped, and then suggested, has nothing from the stopped line" {
+  tab = open_game(:guilty, fortnight(:guilty, [(2, :peek)], stopped: [(8, :own_up)]))
+  rescue = hear_part(tab, :rescue, 9)
+  expect rescue.source == "Her own idea, from the second Tuesday"
+  expect rescue.adds(["sorry", "sky"]) == [] and rescue.line.contains("it was me")
+}
+
+test "trying her idea on a night when she stops you doesn't give her the star" {
+  tab = open_game(:guilty, fortnight(:guilty, [], stopped: [(8, :searching)]))
+  reason = hear_part(tab, :reason, 6)
+  expect reason.source == "Her own idea, from the first Saturday"
+  expect reason.adds(["star"]) == [] and reason.line.contains("lost something")
+}
+
+test "once you've told her idea, even only once, it has your star and is still credited to her" {
+  changes = each([(9, Detail.searching)], [(13, Detail.searching)])
+  reason = hear_part(open_game(:guilty, fortnight(:guilty, changes)), :reason, 6)
+  expect reason.source == "Her own idea, from the first Saturday"
+  expect reason.line == "Nell: And it was looking and looking for its star."
 }
