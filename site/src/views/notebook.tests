@@ -52,3 +52,28 @@ test "starting over asks first" {
   expect tab.texts(css("h2")) == ["Monday night 1 of 14"]
     and tab.has_text(css(".today"), "told her shoes")
 }
+
+// A save holds only moves, so rewording a line or a suggestion would rewrite a player's past.
+test "a game that's already saved opens where it was, with the words that were said in it" {
+  tab = open_game(:guilty, [])
+  first_night = `{"tell":"fox"},{"tell":"sea"},{"tell":"dragon"},{"tell":"wicked"},{"tell":"hide"},{"tell":"dream"}`
+  later_nights = `,"go_on","go_on","tell_the_rest"`.repeat(5)
+  moves = `[` + first_night + later_nights + `,"go_on","go_on",{"tell":"fox"}]`
+  tab.store(:local, "bookmark", `{"save":{"trouble":"guilty","moves":` + moves + `}}`)
+  tab.reload()
+  expect tab.texts(css("h2")) == ["Sunday night 7 of 14"]
+    and tab.is_visible("Where does the bed go?")
+  tab.click("Notebook")
+  expect tab.texts(css(".notebook .nell"))[1]
+    == "Nell: What if the Dragon has lost something, and it's only looking?"
+  tab.click("Tellings")
+  story: List<Text> = [
+    "One night Nell's bed floated out of the window, with Fox at the end of it, doing the steering.",
+    "They flew over the sea, so low that a whale blew spray on the sheets.",
+    "Then out from behind the moon came the Dragon, with smoke in its teeth.",
+    "The Dragon was wicked, right down to the bottom, and nothing could be done about it.",
+    "So Nell hid under the quilt, and kept very quiet until the Dragon had gone by.",
+    "Then Nell woke up, and it was all a dream, so none of it counted. The end.",
+  ]
+  expect tab.texts(css(".notebook .line")) == List.filled(6, story).flat_map(it => it)
+}
