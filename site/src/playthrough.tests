@@ -3,6 +3,7 @@ import test_tabs { BrowserTab, css }
 
 import ./browsing { choose, on_the_wall, open_game, press }
 import ./details { Detail, Trouble }
+import ./hearing { unheard_words }
 import ./script/nell
 
 with test_tabs
@@ -77,6 +78,11 @@ test "every quotation was really told, and her story has nothing from anywhere e
     suggestion = nell.suggestion(Detail.from_name(name) else panic("no such detail"))
     expect memory.suggestions.any(said => matches_script(said, suggestion))
   }
+
+  // The first thing that she says is her greeting.
+  her_lines = tab.texts(css(".nell"))[1..].map(it => Text(it.trim_prefix("Nell: ")))
+  heard = memory.nights.flat_map(it => it) + memory.suggestions
+  expect her_lines.size == 6 and unheard_words(her_lines.join(" "), heard) == []
 }
 
 // Whether these are the script's words, with any characters in its blanks.

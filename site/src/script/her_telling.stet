@@ -1,7 +1,13 @@
 // Each detail in Nell's own words, for the last night.
 import ../details { Detail }
+import ../retelling
+import ../tale { Tale }
 
-pub table line(detail: Detail) -> Str {
+pub fn line(tale: Tale, detail: Detail) -> Text {
+  retelling.cast_of(retelling.her_story(tale)).fill(script(detail))
+}
+
+table script(detail: Detail) -> Str {
   :fox         => "Once upon a time it was me. And my bed went out the window, and Fox did the steering."
   :bear        => "Once upon a time it was me. And my bed went out the window, and Bear made it go all tippy."
   :owl         => "Once upon a time it was me. And my bed went out the window, and Owl had the map."

@@ -11,11 +11,10 @@ import ./transcript { Today }
 
 pub view HerTelling(game: Game, parts_told: Int) {
   story = retelling.her_story(game.tale)
-  cast = retelling.cast_of(story)
 
   <Today game={game}/>
   for i, piece in story[..parts_told] key i {
-    <Nell>{cast.fill(her_telling.line(piece.detail))}</Nell>
+    <Nell>{her_telling.line(game.tale, piece.detail)}</Nell>
     <p class="reasons source" class.accepted={piece.source == :her_idea}>{provenance(piece)}</p>
   }
 }
