@@ -22,6 +22,11 @@ It's written in Stet, whose pages are experimental. It has only been tried in Ch
 
 **Her final telling uses only details from your tellings, or ones that she has suggested aloud.** For each part she takes the told version with the most hearts, unless she has suggested a bolder one. The page says where each came from.
 
+**The same goes for her words.** Each creature, object, event and saying in her telling was in a line that you told in that game, or in a suggestion that she made aloud in it. Her manner is her own, such as "you have to gasp".
+
+- If you've told a detail, even once, she retells your line, though the idea may still be credited to her. If she has only suggested it, she tells no more than her suggestion had.
+- The companion that she chose for her story is the one in all of its parts.
+
 ## What's proved
 
 These hold for every way of playing. A saved game is a list of moves that's replayed through the same rules.
@@ -37,10 +42,11 @@ These hold for every way of playing. A saved game is a list of moves that's repl
 
 - The exact numbers above, how hearts are counted, and which version she picks for her story.
 - When she makes a suggestion and what it is, and that the page shows it.
+- That her words come from what was said. her_telling.tests checks each word of every line that she can tell, for a detail that you told and for one that she only suggested. hearing.tests lists the asides, small words and rewordings that it allows her.
 - That every trouble can be fully answered, from any first reason, rescue and ending.
-- What the page shows. playthrough.tests plays whole games, and checks each quotation against the lines that were on the screen on the night she names, and her story against the wall and her suggestions. Other page tests cover the drawings, the notebook, the ending, reloads, two tabs, double clicks and a small phone.
+- What the page shows. playthrough.tests plays whole games, and checks each quotation against the lines that were on the screen on the night she names, and her story and its words against the wall, your lines and her suggestions. Other page tests cover the drawings, the notebook, the ending, reloads, two tabs, double clicks and a small phone.
 
-Whether her words for a detail mean the same as yours, and whether the drawings look right, were only checked by eye.
+Whether she puts those words together to mean the same as you did, and whether the drawings look right, were only checked by eye.
 
 ## Where things are
 

@@ -21,6 +21,8 @@ const her_words: List<(Text, Text)> = [
   ("roofs", "rooftops"),
   ("warm", "warmed"),
   ("wobble", "wobbled"),
+  ("rained", "rains"),
+  ("thursday", "thursdays"),
   ("came", "rolled"),
   ("do anything", "nothing could be done"),
   ("take", "snatch"),
@@ -35,7 +37,6 @@ const her_words: List<(Text, Text)> = [
   ("have to", "all alone"),
   ("fast", "faster"),
   ("count", "counted"),
-  ("waited", "waiting"),
 ]
 
 pub fn words_of(text: Str) -> List<Text> {

@@ -58,6 +58,11 @@ pub fn Tale.cast_on(self, night: Int) -> Cast {
   Cast.of(@beats.filter(beat => beat.line.night <= night).map(beat => beat.line.detail))
 }
 
+// A line that she stopped doesn't count.
+pub fn Tale.has_told(self, detail: Detail) -> Bool {
+  @beats.any(beat => beat.line.detail == detail)
+}
+
 pub fn Tale.has_suggested(self, detail: Detail) -> Bool {
   @ideas.any(idea => idea.detail == detail)
 }

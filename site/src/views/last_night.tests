@@ -89,7 +89,8 @@ test "a double click on the last night doesn't wipe the ending unread" {
 test "her telling names her own companion, and the morning compares it with the first night" {
   tab = open_game(:picked_on, fortnight(:picked_on, [(2, :forest), (13, :owl)]))
   hear_her_story(tab)
-  expect tab.texts(css(".nell"))[5] == "Nell: So me and Owl held hands, even with the knees."
+  expect tab.texts(css(".nell"))[5]
+    == "Nell: So me and Owl both stood up, and we held hands. Like this."
   press(tab, "Say nothing, and wait")
   press(tab, "Tuck her in")
   expect tab.count(css("figure:first-child [data-detail=sea]")) == 1
@@ -165,4 +166,18 @@ test "once you've told her idea, even only once, it has your star and is still c
   reason = hear_part(open_game(:guilty, fortnight(:guilty, changes)), :reason, 6)
   expect reason.source == "Her own idea, from the first Saturday"
   expect reason.line == "Nell: And it was looking and looking for its star."
+}
+
+test "a parent who did tell the knees, the sky or the glue still hears them" {
+  tab = open_game(:picked_on, fortnight(:picked_on, [(3, :hold_hands)]))
+  hear_her_story(tab)
+  expect tab.texts(css(".nell"))[5] == "Nell: So me and Fox held hands, even with the knees."
+
+  other =
+    open_game(:guilty, fortnight(:guilty, [(2, :peek), (6, :letter), (7, :own_up), (9, :mend)]))
+  hear_her_story(other)
+  expect other.texts(css(".nell"))[5..] == [
+    "Nell: So I came out, and I said, it was me, I'm sorry. And the sky stayed up.",
+    "Nell: And we went back with the glue, and it had cracks, and it still shone. The end.",
+  ]
 }
