@@ -181,3 +181,17 @@ test "a parent who did tell the knees, the sky or the glue still hears them" {
     "Nell: And we went back with the glue, and it had cracks, and it still shone. The end.",
   ]
 }
+
+test "what she took from a rescue that she stopped doesn't lean on the stopped line" {
+  moves = fortnight(:guilty, [(2, :peek)], stopped: [(8, :own_up)])
+  lesson = open_game(:guilty, moves + List.filled(7, Move.go_on)).texts(css(".nell"))[2]
+  expect lesson == "Nell: You can say it was you. And then it stops being Sam."
+}
+
+// The morning has her say "six words", so she needs six of her own if she never heard yours.
+test "she doesn't count the words of a question that nobody asked" {
+  moves = fortnight(:left_out, [(2, :wave)], stopped: [(8, :invite)])
+  lesson = open_game(:left_out, moves + List.filled(7, Move.go_on)).texts(css(".nell"))[2]
+  expect lesson
+    == "Nell: You can just ask. Can I play with you two? It's only six words. I counted."
+}
