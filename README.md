@@ -26,6 +26,7 @@ It's written in Stet, whose pages are experimental. It has only been tried in Ch
 
 - If you've told a detail, even once, she retells your line, though the idea may still be credited to her. If she has only suggested it, she tells no more than her suggestion had.
 - The companion that she chose for her story is the one in all of its parts.
+- What she then says that she took from it doesn't lean on a line that you never told, either.
 
 ## What's proved
 
@@ -42,7 +43,7 @@ These hold for every way of playing. A saved game is a list of moves that's repl
 
 - The exact numbers above, how hearts are counted, and which version she picks for her story.
 - When she makes a suggestion and what it is, and that the page shows it.
-- That her words come from what was said. her_telling.tests checks each word of every line that she can tell, for a detail that you told and for one that she only suggested. hearing.tests lists the asides, small words and rewordings that it allows her.
+- That her words come from what was said. her_telling.tests checks each word of every line that she can tell, for a detail that you told and for one that she only suggested. hearing.tests lists the asides, small words and rewordings that it allows her. lessons.tests checks that what she took from an idea borrows no words from your line for it.
 - That every trouble can be fully answered, from any first reason, rescue and ending.
 - What the page shows. playthrough.tests plays whole games, and checks each quotation against the lines that were on the screen on the night she names, and her story and its words against the wall, your lines and her suggestions. Other page tests cover the drawings, the notebook, the ending, reloads, two tabs, double clicks and a small phone.
 

@@ -20,9 +20,17 @@ pub table confession(trouble: Trouble) -> Str {
 pub const keeping_it_in = "It's only a story. It isn't about anybody. But I did think some things."
 
 // The same detail can help with one trouble, and be just the wrong lesson for another.
-pub fn lesson(detail: Detail, trouble: Trouble) -> Text {
+pub fn lesson(detail: Detail, trouble: Trouble, was_told: Bool) -> Text {
+  if not was_told and without_your_line(detail, trouble) is some(words) { return words }
   people = stand_ins(trouble)
   script(detail, trouble).replace("[friend]", people.friend).replace("[other]", people.other)
+}
+
+// The usual words for these lean on your line, which she hasn't heard if she only suggested them.
+table without_your_line(detail: Detail, trouble: Trouble) -> Str? {
+  :invite | :left_out => some("You can just ask. Can I play with you two? It's only six words. I counted.")
+  :own_up | :guilty   => some("You can say it was you. And then it stops being Sam.")
+  _       | _         => none
 }
 
 table script(detail: Detail, trouble: Trouble) -> Str {
@@ -87,6 +95,6 @@ table script(detail: Detail, trouble: Trouble) -> Str {
 
 test "every lesson has words, with no blanks left in them" {
   detail = each(Detail.all.filter(it => it.theme is not none))
-  words = lesson(detail, each(Trouble.all))
+  words = lesson(detail, each(Trouble.all), each(true, false))
   expect not words.is_empty() and not words.has('[')
 }

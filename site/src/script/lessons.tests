@@ -18,6 +18,6 @@ test "what she took from an idea that you never told has nothing from your line 
   detail = each(Detail.all.filter(it => it.speaks_to(trouble)))
   yours = words_of(parent.line(detail))
   hers: List<Text> = [nell.suggestion(detail), shared_by_chance(detail)]
-  unheard = unheard_words(lesson(detail, trouble), hers)
+  unheard = unheard_words(lesson(detail, trouble, was_told: false), hers)
   expect unheard.filter(word => yours.has(word)) == []
 }

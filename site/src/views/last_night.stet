@@ -41,6 +41,6 @@ pub view WhatSheTook(game: Game) {
   for i, piece in story key i {
     if not lesson_parts.has(piece.detail.part) { continue }
     <h3 class="taken-from">{retelling.cast_of(story).fill(parent.label(piece.detail))}</h3>
-    <Nell>{lessons.lesson(piece.detail, trouble)}</Nell>
+    <Nell>{lessons.lesson(piece.detail, trouble, game.tale.has_told(piece.detail))}</Nell>
   }
 }

@@ -108,6 +108,7 @@ test "one thing that she needed is enough for her to say what's wrong" {
     fortnight(:guilty, [(2, :peek), (7, :own_up)]) + List.filled(7, Move.go_on),
   )
   expect tab.texts(css(".nell"))[0].contains("It was me that broke Mr Bell's snow globe")
+  expect tab.texts(css(".nell"))[2].contains("You can say it was you, and the sky stays up.")
 }
 
 // One part of her story, with what the page says of it, and the last thing that she said on the
