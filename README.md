@@ -27,6 +27,7 @@ It's written in Stet, whose pages are experimental. It has only been tried in Ch
 - If you've told a detail, even once, she retells your line, though the idea may still be credited to her. If she has only suggested it, she tells no more than her suggestion had.
 - The companion that she chose for her story is the one in all of its parts.
 - What she then says that she took from it doesn't lean on a line that you never told, either.
+- This doesn't cover the chalk. Each detail has one drawing, which may show more than she says.
 
 ## What's proved
 
