@@ -1,0 +1,90 @@
+// A save holds only moves, so a change to a rule, a day or a line would rewrite a player's past.
+// golden/ has a whole saved game for each trouble, and what happened when it was played. If one of
+// these fails, the change would do that to real games: don't just write the files again.
+import json
+import test_tabs { css, open_blank_tab }
+
+import ./details { Detail, Trouble }
+import ./game { Game, Save }
+import ./retelling
+import ./script/nell
+import ./tale { Tale }
+
+const golden = embed "golden/"
+
+fn file(name: Str) -> Text {
+  (_, bytes) = golden.first_where(it => it.0 == name) else panic("there's no golden/{name}")
+  bytes.utf8_lossy()
+}
+
+fn old_save(trouble: Trouble) -> Save { json.decode<Save>(file("{trouble.name}.json")) }
+
+fn old_history(trouble: Trouble) -> List<Text> {
+  file("{trouble.name}.txt").lines().map(line => Text(line))
+}
+
+// A line that's word for word the same as the night before is left out.
+fn history_of(tale: Tale) -> List<Text> {
+  var history = List<Text>()
+  for night in 1..=13 {
+    history.push("Night {night}")
+    night_before = tale.beats_of(max(night - 1, 1)).map(beat => beat.line.words)
+    for beat in tale.beats_of(night) {
+      if beat.reply is :corrects(correction) {
+        history.push("  stopped: {correction.tried.words}")
+        history.push("  quoted: {correction.quote.words} ({correction.quote.night})")
+      }
+
+      if night == 1 or not night_before.has(beat.line.words) {
+        verb = if beat.reply is :accepts(_) { "accepted" } else { "told" }
+        history.push("  {verb}: {beat.line.words}")
+      }
+    }
+
+    for idea in tale.ideas.filter(it => it.night == night) {
+      history.push("  suggested: {tale.cast_on(night).fill(nell.suggestion(idea.detail))}")
+    }
+  }
+
+  history.push("Night 14")
+  for piece in retelling.her_story(tale) {
+    history.push("  {piece.source.name}: {piece.detail.name} ({piece.night})")
+  }
+
+  history
+}
+
+test "an old save replays to the same answers, quotations, suggestions and last story" {
+  trouble = each(Trouble.all)
+  save = old_save(trouble)
+  var game = Game.load(Save { trouble })
+  for move in save.moves { expect game.play(move) }
+  expect game.stage == :listening(0)
+  expect history_of(Game.load(save).tale) == old_history(trouble)
+}
+
+test "between them, the old saves have every line and every suggestion" {
+  tales = Trouble.all.map(trouble => Game.load(old_save(trouble)).tale)
+  for detail in Detail.all {
+    expect tales.any(tale => tale.has_told(detail))
+    expect tales.any(tale => tale.has_suggested(detail)) == not nell.suggestion(detail).is_empty()
+  }
+}
+
+fn said(trouble: Trouble, verb: Str) -> List<Text> {
+  old_history(trouble).filter_map(line => line.strip_prefix("  {verb}: ").map(it => Text(it)))
+}
+
+test "the page opens an old save with the same changes and suggestions in its notebook"
+    with test_tabs {
+  trouble = each(Trouble.all)
+  tab = open_blank_tab()
+  tab.store(:local, "bookmark", `{"save":` + file("{trouble.name}.json") + `}`)
+  tab.visit("/")
+  expect tab.is_visible("Sit in the listening place")
+  tab.click("Notebook")
+  clues = tab.texts(css(".notebook .nell"))
+  expect said(trouble, "suggested").all(words => clues.has("Nell: {words}"))
+  tab.click("Tellings")
+  expect tab.texts(css(".notebook .changed")).sorted() == said(trouble, "accepted").sorted()
+}
