@@ -1,0 +1,205 @@
+// A second, plain statement of the rules, which games are played against. It has its own copy of
+// every number and every day, as they were when the games now saved were played, and calls none of
+// the rules that it checks. So a change that would turn one answer in some save fails here.
+import random
+
+import ./beats { Reply }
+import ./calendar
+import ./details { Detail, Part, Trouble }
+import ./retelling
+import ./tale { Tale }
+
+// Your thirteen days: the mood, and any part that she wonders about (+) or clings to (-).
+table days(trouble: Trouble) -> Str {
+  :left_out  => "ordinary ordinary-companion good+place hard-ending ordinary+reason good+rescue ordinary+ending hard-rescue ordinary+reason good ordinary+rescue hard+ending good"
+  :picked_on => "ordinary ordinary-danger good+place hard-rescue ordinary+ending good+reason ordinary+rescue hard-ending ordinary+rescue good ordinary+reason hard+ending good"
+  :guilty    => "ordinary ordinary-companion good+place hard-rescue ordinary+reason good+ending ordinary+rescue hard-reason ordinary+ending good ordinary+rescue hard+reason good"
+}
+
+// The safe, the braver and the boldest detail, for the reason, the rescue and the ending.
+fn ladder(trouble: Trouble) -> List<Detail> {
+  match trouble {
+    :left_out => [
+      :greedy, :watching, :lonely, :flee, :wave, :invite, :just_two, :open_window, :make_room,
+    ]
+    :picked_on => [
+      :wicked, :showing_off, :no_fault, :pillow, :hold_hands, :say_stop, :lock_door, :light_on,
+      :tell_all,
+    ]
+    :guilty => [:furious, :searching, :sad, :hide, :peek, :own_up, :dream, :letter, :mend]
+  }
+}
+
+const her_places: List<Detail> = [:socks, :jellies, :umbrellas]
+const first_hearts = [3, 1, 2, 1, 1, 1]
+const most_hearts = [4, 2, 4, 3, 4, 3]
+
+fn theme(detail: Detail) -> Trouble? { Trouble.all.first_where(it => ladder(it).has(detail)) }
+
+fn boldness(detail: Detail) -> Int {
+  trouble = theme(detail) else return if her_places.has(detail) { 1 } else { 0 }
+  (ladder(trouble).find(detail) else 0) % 3
+}
+
+type Answer = listens | accepts | corrects
+
+fn answer_in(reply: Reply) -> Answer {
+  match reply {
+    :listens => :listens
+    :accepts(_) => :accepts
+    :corrects(_) => :corrects
+  }
+}
+
+// Each list has a night and a detail, in the order in which they came.
+data Model {
+  trouble: Trouble,
+  night: Int = 1,
+  tonight: List<Answer> = [],
+  hearts: List<Int> = List.filled(Detail.all.size, 0),
+  told: List<(Int, Detail)> = [],
+  stopped: List<(Int, Detail)> = [],
+  ideas: List<(Int, Detail)> = [],
+}
+
+fn Model.today(self) -> Text { days(@trouble).split(' ').list()[@night - 1] }
+
+fn Model.latest(self, part: Part) -> Detail? { @told.last_where(it => it.1.part == part)?.1 }
+
+fn Model.is_her_idea(self, detail: Detail) -> Bool { @ideas.any(it => it.1 == detail) }
+
+fn Model.offers(self) -> List<Detail> {
+  part = Part.all[@tonight.size]
+  is_ready = @night >= 7 and boldness(@latest(part) else :fox) > 0
+  reach = if @night == 1 { 0 } else if is_ready { 2 } else { 1 }
+  Detail.all.filter(it => {
+    it.part == part and (@is_her_idea(it) or (boldness(it) <= reach and not her_places.has(it)))
+  })
+}
+
+fn Model.room(self, part: Part) -> Int {
+  today = @today()
+  var room = if today.starts_with("hard") { 2 } else if today.starts_with("good") { 5 } else { 4 }
+  if today.ends_with("+{part.name}") { room += 2 }
+  if today.ends_with("-{part.name}") { room -= 2 }
+  room
+}
+
+fn Model.strain(self, from: Detail, to: Detail) -> Int {
+  (up, is_across) = ((boldness(to) - boldness(from)).abs(), theme(from) != theme(to))
+  is_small = theme(from) is none or up == if is_across { 0 } else { 1 }
+  step = if @is_her_idea(to) { 0 } else if is_small { 1 } else { 3 }
+  @hearts[Int(from)] + step + 2 * @tonight.count(it => it != :listens)
+}
+
+fn Model.tell(edit self, detail: Detail) -> Answer {
+  usual = @latest(detail.part) else detail
+  answer: Answer = if detail == usual {
+    :listens
+  } else if @strain(usual, detail) <= @room(detail.part) {
+    :accepts
+  } else {
+    :corrects
+  }
+
+  if answer == :corrects { @stopped.push((@night, detail)) }
+  @hear(if answer == :corrects { usual } else { detail }, answer)
+  if @tonight.size == 6 { @turn_out_the_light() }
+  answer
+}
+
+fn Model.hear(edit self, detail: Detail, answer: Answer) {
+  (first, most) = (first_hearts[@tonight.size], most_hearts[@tonight.size])
+  least = if answer == :accepts and @is_her_idea(detail) { 3 } else { first }
+  for other in Detail.all.filter(it => it.part == detail.part) {
+    had = @hearts[Int(other)]
+    @hearts[Int(other)] = if other == detail {
+      min(max(had + 1, least), most)
+    } else {
+      max(had - 1, 0)
+    }
+  }
+
+  if answer == :corrects { @hearts[Int(detail)] += 1 }
+  @told.push((@night, detail))
+  @tonight.push(answer)
+}
+
+fn Model.turn_out_the_light(edit self) {
+  will_talk = @tonight.count(it => it == :corrects) < 2 and not @today().starts_with("hard")
+  if will_talk and @wish() is some(wish) { @ideas.push((@night, wish)) }
+  @night += 1
+  @tonight.clear()
+}
+
+fn Model.wish(self) -> Detail? {
+  helpful = ladder(@trouble).filter(it => boldness(it) > 0)
+  var wishes = List<Detail>()
+  if @night >= 3 { wishes.push(her_places[Int(@trouble)]) }
+  wishes += @stopped.filter(it => it.0 < @night and helpful.has(it.1)).map(it => it.1)
+  if @night is 6 | 10 { wishes += helpful.filter(it => boldness(it) == 1) }
+  wishes.first_where(wish => {
+    told = @latest(wish.part) else wish
+    told != wish and not @is_her_idea(wish) and not (helpful.has(told) and boldness(told) == 2)
+  })
+}
+
+// Her detail for this part and the night it's credited to. That's the night it first came up, or
+// for an idea that's bolder than what she loves best, the night she suggested it.
+fn Model.her_version(self, part: Part) -> (Int, Detail) {
+  var kept = @latest(part) else panic("nothing was told")
+  for (_, told) in @told.reversed() {
+    if told.part == part and @hearts[Int(told)] > @hearts[Int(kept)] { kept = told }
+  }
+
+  var source = ((@told + @ideas).filter(it => it.1 == kept).map(it => it.0).min() else 0, kept)
+  for (night, idea) in @ideas {
+    if idea.part == part and boldness(idea) > boldness(source.1) { source = (night, idea) }
+  }
+
+  source
+}
+
+// This parent tries anything at all for about one line in `patience`.
+fn play_both(trouble: Trouble, seed: Int, patience: Int) {
+  var tale = Tale(trouble), model = Model { trouble }, rng = random.new(seed)
+  for _ in 0..13 * 6 {
+    offers = model.offers()
+    expect Detail.all.filter(it => tale.is_offered(it)) == offers
+    any_offer = offers[rng.below(offers.size)]
+    usual = model.latest(any_offer.part) else any_offer
+    detail = if rng.below(patience) == 0 { any_offer } else { usual }
+    expect tale.tell(detail)
+    expect tale.beats.last().map(beat => answer_in(beat.reply)) == model.tell(detail)
+  }
+
+  expect tale.is_finished()
+  expect tale.beats.map(beat => (Int(beat.line.night), beat.line.detail)) == model.told
+  expect tale.ideas.map(idea => (Int(idea.night), idea.detail)) == model.ideas
+  expect retelling.her_story(tale).map(piece => (Int(piece.night), piece.detail))
+    == Part.all.map(part => model.her_version(part))
+}
+
+test "whole games have the model's offers, answers, suggestions and last story" {
+  (trouble, patience) = (each(Trouble.all), each(1, 3, 6))
+  for seed in 0..25 { play_both(trouble, seed, patience) }
+}
+
+test "so does any other game" (trouble: Trouble, seed: Int) { play_both(trouble, seed, 3) }
+
+test "each day is as it was when the games now saved were played" {
+  (trouble, night) = (each(Trouble.all), each(1..=13))
+  day = calendar.day(trouble, night)
+  focus = match day.focus {
+    :nothing => Text("")
+    :wonders(part) => "+{part.name}"
+    :clings(part) => "-{part.name}"
+  }
+
+  expect "{day.mood.name}{focus}" == Model { trouble, night }.today()
+}
+
+test "each detail is as bold as it was, and is about the same trouble" {
+  detail = each(Detail.all)
+  expect detail.boldness == boldness(detail) and detail.theme == theme(detail)
+}
