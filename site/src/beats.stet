@@ -1,6 +1,6 @@
 // The record of what's been said at bedtime, and what it has done to Nell's attachments.
 import ./calendar { Night }
-import ./details { Detail }
+import ./details { Detail, Part }
 import ./temper { Change, Hearts, max_hearts }
 
 // One sentence of the story, in the very words that you used.
@@ -21,8 +21,50 @@ pub data Idea { night: Night, detail: Detail }
 // An idea of her own takes root at once.
 const hearts_for_her_idea = 3
 
+// The numbers as README.md gives them. Saved games are replayed, so they rest on these.
+spec fn at_first(part: Part) -> Int {
+  match part {
+    :companion => 3
+    :danger => 2
+    else => 1
+  }
+}
+
+spec fn limit(part: Part) -> Int {
+  match part {
+    :place => 2
+    :reason | :ending => 3
+    else => 4
+  }
+}
+
+// What one line does to the hearts that she had for a detail.
+spec fn hearts_after(had: Int, beat: Beat, detail: Detail) -> Int {
+  if beat.line.detail.part != detail.part { return had }
+  if beat.line.detail != detail { return max(had - 1, 0) }
+  is_hers = beat.reply is :accepts(change) and change.step == :her_idea
+  least = if is_hers { 3 } else { at_first(detail.part) }
+  min(max(had + 1, least), limit(detail.part)) + (if beat.reply is :corrects(_) { 1 } else { 0 })
+}
+
+spec fn hearts_from(beats: [Beat], detail: Detail) -> Int {
+  last = beats.last() else return 0
+  hearts_after(hearts_from(beats[..beats.size - 1], detail), last, detail)
+}
+
 // A detail gains a heart each night that it's told, and loses one each night that it's left out.
 pub fn attachment(beats: [Beat], detail: Detail) -> Hearts {
+  claim result == hearts_from(beats, detail)
+
+  // She can't love what she hasn't heard, and she has some love for what she heard last.
+  claim if result > 0 {
+    any beat in beats { beat.line.detail == detail }
+  }
+
+  claim if beats.last_where(beat => beat.line.detail.part == detail.part)?.line.detail == detail {
+    result > 0
+  }
+
   var hearts: Hearts = 0
   for beat in beats {
     if beat.line.detail == detail {

@@ -73,6 +73,16 @@ pub fn Detail.answers(self, trouble: Trouble) -> Bool { @theme == trouble and @b
 // A small change is one move in a lesson's grid. The other parts have no grid, and it's only her
 // attachment that makes them hard to change.
 pub fn is_small_change(from: Detail, to: Detail) -> Bool {
+  spec is_along = from.theme == to.theme and from.boldness - to.boldness is 1 | -1
+  spec is_across = from.theme != to.theme and from.boldness == to.boldness
+  claim result == (not lesson_parts.has(from.part) or is_along or is_across)
+
+  // There's no slipping from a safe detail to the boldest, or to a braver one about another
+  // trouble.
+  claim if lesson_parts.has(from.part) and result {
+    to.boldness <= from.boldness + (if from.theme == to.theme { 1 } else { 0 })
+  }
+
   if from.theme is none { return true }
   (from.boldness - to.boldness).abs() + (if from.theme == to.theme { 0 } else { 1 }) == 1
 }

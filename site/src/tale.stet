@@ -78,15 +78,27 @@ pub fn Tale.is_offered(self, detail: Detail) -> Bool {
 }
 
 pub fn Tale.step(self, from: Detail, to: Detail) -> Step {
+  // A change is her idea just if she has suggested the detail that it's to.
+  claim (result == :her_idea) == any idea in @ideas { idea.detail == to }
+  claim if result != :her_idea { (result == :small) == is_small_change(from, to) }
+
   if @has_suggested(to) { :her_idea } else if is_small_change(from, to) { :small } else { :big }
 }
 
 // How many changes you've tried so far in the story that's being told.
 fn Tale.changes_tried(self) -> Int {
+  // One that she stopped counts as much as one that she accepted, and no other night's counts.
+  claim result == @beats.count(beat => {
+    beat.line.night == @next_night() and beat.reply is :accepts(_) | :corrects(_)
+  })
+
   @beats[@beats.size - @beats.size % part_count..].count(beat => beat.reply is not :listens)
 }
 
 pub fn Tale.weigh(self, from: Detail, to: Detail) -> Change {
+  claim result.part == from.part and result.hearts == attachment(@beats, from)
+  claim result.step == @step(from, to) and result.tried_before == @changes_tried()
+
   hearts = attachment(@beats, from)
   Change { part: from.part, hearts, step: @step(from, to), tried_before: @changes_tried() }
 }

@@ -44,6 +44,14 @@ test "a detail that's dropped fades, while its replacement grows" {
   expect attachment(tale.beats, :hide) == 2 and attachment(tale.beats, :peek) == 2
 }
 
+test "the heart for defending a detail lasts, unless it's over the part's limit" {
+  var tale = settled(:left_out, 1)
+  tell_night(edit tale, [:owl, :wave])
+  expect attachment(tale.beats, :fox) == 5 and attachment(tale.beats, :hide) == 3
+  tell_night(edit tale, [])
+  expect attachment(tale.beats, :fox) == 4 and attachment(tale.beats, :hide) == 4
+}
+
 test "the change that she resists on Friday is accepted on Saturday, after a good day" {
   var tale = settled(:left_out, 4)
   tell_night(edit tale, [:peek])

@@ -43,7 +43,32 @@ pub fn Day.room_for(self, part: Part) -> Int {
   }
 }
 
+// The numbers as README.md gives them. Saved games are replayed, so they rest on these.
+spec fn strain(change: Change) -> Int {
+  leap = match change.step {
+    :her_idea => 0
+    :small => 1
+    :big => 3
+  }
+
+  change.hearts + leap + 2 * change.tried_before
+}
+
+spec fn room(day: Day, part: Part) -> Int {
+  usual = match day.mood {
+    :hard => 2
+    :ordinary => 4
+    :good => 5
+  }
+
+  curiosity = if day.focus == :wonders(part) { 2 } else { 0 }
+  clinging = if day.focus == :clings(part) { 2 } else { 0 }
+  usual + curiosity - clinging
+}
+
 pub fn accepts(change: Change, day: Day) -> Bool {
+  claim result == (strain(change) <= room(day, change.part))
+
   change.hearts + change.step.strain + 2 * change.tried_before <= day.room_for(change.part)
 }
 
