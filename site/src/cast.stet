@@ -6,6 +6,9 @@ pub data Cast { companion: Detail = :fox, danger: Detail = :dragon }
 
 // The cast after these details have been told, in this order.
 pub fn Cast.of(details: [Detail]) -> Cast {
+  claim result.companion == (details.last_where(it => it.part == :companion) else :fox)
+  claim result.danger == (details.last_where(it => it.part == :danger) else :dragon)
+
   var cast = Cast {}
   for detail in details {
     if detail.part == :companion { cast.companion = detail }
@@ -16,6 +19,8 @@ pub fn Cast.of(details: [Detail]) -> Cast {
 }
 
 pub fn Cast.fill(self, script: Str) -> Text {
+  claim if not script.has('[') { result == script }
+
   script
     .replace("[companion]", name(@companion))
     .replace("[danger]", "the {name(@danger)}")

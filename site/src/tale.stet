@@ -7,6 +7,8 @@ import ./ideas
 import ./script/parent
 import ./temper { Change, Step }
 
+part proofs/tale
+
 pub const all_beats = your_nights * part_count
 
 // The boldest details don't occur to you until you've been listening to her for most of a week.
@@ -30,11 +32,37 @@ pub type Tale {
         and correction.quote.detail == beat.line.detail
     }
   }
+  // What she quotes is how that part went last night, and not some version that's been dropped.
+  claim every i in part_count..@beats.size {
+    if @beats[i].reply is :corrects(correction) {
+      correction.quote.words == @beats[i - part_count].line.words
+    }
+  }
   // The story never changes unless she accepts the change.
   claim every i in part_count..@beats.size {
     (@beats[i].line.detail != @beats[i - part_count].line.detail)
       == (@beats[i].reply is :accepts(_))
   }
+  // Each line is in the script's words for its detail, and names that night's own characters.
+  claim every i, beat in @beats { beat.line.words == words_at(@beats, i, beat.line.detail) }
+  // So is the line that she stopped, which was another way to tell that same part.
+  claim every i, beat in @beats {
+    if beat.reply is :corrects(correction) {
+      correction.tried.words == words_at(@beats, i, correction.tried.detail)
+        and correction.tried.night == beat.line.night
+        and correction.tried.detail.part == beat.line.detail.part
+        and correction.tried.detail != beat.line.detail
+    }
+  }
+
+// The words for a detail that's told as line `i`. A night's first line brings in its companion and
+// its third the danger, and only the lines after those have blanks.
+spec fn words_at(beats: [Beat], i: Int, detail: Detail) -> Str {
+  start = i - i % part_count
+  if i - start < 3 { return parent.line(detail) }
+  cast = Cast { companion: beats[start].line.detail, danger: beats[start + 2].line.detail }
+  cast.fill(parent.line(detail))
+}
 
 pub fn Tale.new(trouble: Trouble) -> Tale { Tale { trouble, beats: [], ideas: [] } }
 
@@ -130,6 +158,8 @@ pub fn Tale.tell(edit self, detail: Detail) -> ignorable Bool {
 
 // What happens if you tell this detail next.
 fn Tale.answer(self, detail: Detail) -> Beat {
+  proved require not @is_finished() and detail.part == @next_part()
+
   // On the first night, and when nothing has changed, she never objects.
   claim if (@last_time()?.detail else detail) == detail {
     result.line.detail == detail and result.reply is :listens
@@ -160,7 +190,17 @@ fn Tale.answer(self, detail: Detail) -> Beat {
 }
 
 fn Tale.line_for(self, detail: Detail) -> Line {
+  proved require not @is_finished() and detail.part == @next_part()
+  claim result.night == @next_night() and result.detail == detail
+  claim result.words == words_at(@beats, @beats.size, detail)
+
   night = @next_night()
+  if Int(detail.part) < 3 {
+    proof opening_has_no_blanks(detail, @cast_on(night))
+  } else {
+    proof cast_so_far(self)
+  }
+
   Line { night, detail, words: @cast_on(night).fill(parent.line(detail)) }
 }
 

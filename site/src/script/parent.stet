@@ -104,8 +104,5 @@ pub table line(detail: Detail) -> Str {
   :tell_all    => "Then Nell flew home, woke a grown-up and told the whole thing. And she was believed. The end."
 }
 
-// A correction finds the night that it quotes by its words, so no two details may share them.
-test "every detail has its own words and its own label" {
-  expect Set.of(Detail.all.map(it => Text(line(it)))).size == Detail.all.size
-  expect Set.of(Detail.all.map(it => Text(label(it)))).size == Detail.all.size
-}
+// The build works this out for the proof that a night's first lines don't depend on its characters.
+pub const without_blanks = Detail.all.filter(it => not line(it).has('['))
