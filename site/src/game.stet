@@ -20,15 +20,51 @@ pub Save is Json
 pub type Game { pub readonly tale: Tale, pub readonly stage: Stage }
   // She never tells the story before you've had all of your nights.
   claim if @stage is :listening(_) | :talking | :morning { @tale.is_finished() }
+  // While it's your turn there's a line left to tell, and the light only goes out on a whole story.
+  claim if @stage == :telling { not @tale.is_finished() }
+  claim if @stage is :told | :lights_out {
+    @tale.beats.size > 0 and @tale.beats.size % part_count == 0
+  }
+  claim if @stage == :interrupted { @tale.beats.last()?.reply is some(:corrects(_)) }
+  // A move only ever adds to what's been said.
+  claim every method { @tale.continues(old @tale) }
+
+fn Game.new(trouble: Trouble) -> Game { Game { tale: Tale(trouble), stage: :telling } }
+
+spec fn replayed(trouble: Trouble, moves: [Move]) -> Game {
+  last = moves.last() else return Game(trouble)
+  before = replayed(trouble, moves[..moves.size - 1])
+  before.after(last) else before
+}
+
+spec fn Game.can_make(self, move: Move) -> Bool {
+  match move {
+    :tell(detail) => @stage == :telling and @tale.is_offered(detail)
+    :tell_the_rest => @stage == :telling and @tale.beats.size >= part_count
+    :go_on => @stage is not :telling | :morning
+  }
+}
 
 pub fn Game.load(save: Save) -> Game {
-  var game = Game { tale: Tale(save.trouble), stage: :telling }
+  claim result == replayed(save.trouble, save.moves)
+
+  var game = Game(save.trouble)
   for move in save.moves { game.play(move) }
   game
 }
 
 // Returns false, and does nothing, if the move can't be made now.
 pub fn Game.play(edit self, move: Move) -> ignorable Bool {
+  claim result == (old self).can_make(move)
+  claim if not result { identical(self, old self) }
+
+  // Telling a detail adds its one line, and going on adds nothing.
+  claim if result and move is :tell(detail) {
+    @tale.beats == old @tale.beats + [(old @tale).answer(detail)]
+  }
+
+  claim if move == :go_on { identical(@tale, old @tale) }
+
   match move {
     :tell(detail) => @tell(detail)
     :tell_the_rest => @tell_the_rest()
@@ -36,9 +72,16 @@ pub fn Game.play(edit self, move: Move) -> ignorable Bool {
   }
 }
 
+// The game as that move would leave it, or none if it's refused.
+fn Game.after(self, move: Move) -> Game? {
+  var game = copy self
+  if game.play(move) { game } else { none }
+}
+
 pub fn Game.allows(self, move: Move) -> Bool {
-  var trial = copy self
-  trial.play(move)
+  claim result == @can_make(move)
+
+  @after(move) is not none
 }
 
 fn Game.tell(edit self, detail: Detail) -> Bool {
@@ -46,13 +89,20 @@ fn Game.tell(edit self, detail: Detail) -> Bool {
   @stage = if @tale.beats.last()?.reply is some(:corrects(_)) {
     :interrupted
   } else {
-    @after_a_line()
+    after_a_line(@tale)
   }
 
   true
 }
 
 fn Game.tell_the_rest(edit self) -> Bool {
+  // It finishes tonight's story, and no more, with last night's details.
+  claim if result {
+    @stage == :told and @tale.beats.size == (old @tale).next_night() * part_count
+  }
+
+  claim every i in old @tale.beats.size..@tale.beats.size { @tale.beats[i].reply is :listens }
+
   if @stage != :telling or @tale.last_time() is none { return false }
   while @tale.last_time() is some(last) and @tell(last.detail) {}
   true
@@ -61,7 +111,7 @@ fn Game.tell_the_rest(edit self) -> Bool {
 fn Game.go_on(edit self) -> Bool {
   @stage = match @stage {
     :telling | :morning => return false
-    :interrupted => @after_a_line()
+    :interrupted => after_a_line(@tale)
     :told => :lights_out
     :lights_out => if @tale.is_finished() { :listening(0) } else { :telling }
     :listening(count) => if count < part_count { :listening(count + 1) } else { :talking }
@@ -71,8 +121,8 @@ fn Game.go_on(edit self) -> Bool {
   true
 }
 
-fn Game.after_a_line(self) -> Stage {
-  if @tale.next_part() == :companion { :told } else { :telling }
+fn after_a_line(tale: Tale) -> Stage {
+  if tale.next_part() == :companion { :told } else { :telling }
 }
 
 pub fn Game.night(self) -> Night {
@@ -112,4 +162,10 @@ pub fn Game.whisper(self, night: Night) -> Text? {
 pub fn Game.idea(self, night: Night) -> Idea? {
   if night > @nights_done() { return none }
   @tale.ideas.first_where(idea => idea.night == night)
+}
+
+// However a game goes on, all that was said at an earlier point of it still stands.
+pub proof fn later_moves_only_add(trouble: Trouble, moves: List<Move>, count: Size) {
+  require count <= moves.size
+  claim replayed(trouble, moves).tale.continues(replayed(trouble, moves[..count]).tale)
 }

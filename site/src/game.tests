@@ -1,3 +1,4 @@
+import ./browsing { nights }
 import ./examples { opening }
 
 fn after_first_night() -> Game {
@@ -58,4 +59,12 @@ test "any moves at all leave a game that can be played to its end" (save: Save, 
   }
 
   expect game.stage == :morning and game.night() == 14
+}
+
+test "a refused move in a save is passed over, wherever it comes" {
+  moves = nights(2) + [:tell(:fox), :tell(:socks), :go_on, :tell(:forest), :tell(:forest)]
+  without = nights(2) + [:tell(:fox), :tell(:forest)]
+  game = Game.load(Save { trouble: :guilty, moves: [Move.go_on, :tell_the_rest] + moves })
+  expect game == Game.load(Save { trouble: :guilty, moves: without })
+  expect game.tonight().map(it => it.line.detail) == [:fox, :forest]
 }

@@ -54,6 +54,14 @@ pub type Tale {
         and correction.tried.detail != beat.line.detail
     }
   }
+  // Nothing that's been said is ever altered or taken back.
+  claim every method { @continues(old self) }
+
+pub spec fn Tale.continues(self, earlier: Tale) -> Bool {
+  @trouble == earlier.trouble
+    and @beats.starts_with(earlier.beats)
+    and @ideas.starts_with(earlier.ideas)
+}
 
 // The words for a detail that's told as line `i`. A night's first line brings in its companion and
 // its third the danger, and only the lines after those have blanks.
@@ -157,8 +165,8 @@ pub fn Tale.tell(edit self, detail: Detail) -> ignorable Bool {
 }
 
 // What happens if you tell this detail next.
-fn Tale.answer(self, detail: Detail) -> Beat {
-  proved require not @is_finished() and detail.part == @next_part()
+pub fn Tale.answer(self, detail: Detail) -> Beat {
+  require not @is_finished() and detail.part == @next_part()
 
   // On the first night, and when nothing has changed, she never objects.
   claim if (@last_time()?.detail else detail) == detail {
