@@ -7,9 +7,13 @@ import ./examples { opening, tell_night }
 import ./game { Move, Save }
 import ./tale { Tale }
 
+pub fn store_game(tab: BrowserTab, trouble: Trouble, moves: List<Move>) {
+  tab.store(:local, "bookmark", "\{\"save\":{json.encode(Save { trouble, moves })}}")
+}
+
 pub fn open_game(trouble: Trouble, moves: List<Move>) -> BrowserTab {
   tab = open_blank_tab()
-  tab.store(:local, "bookmark", "\{\"save\":{json.encode(Save { trouble, moves })}}")
+  store_game(tab, trouble, moves)
   tab.visit("/")
   tab
 }

@@ -9,6 +9,8 @@ import ./details { Detail, Trouble, part_count }
 import ./tale { Tale }
 import ./ideas
 
+part proofs/game
+
 // While `listening`, she has told that many parts of her own story. `talking` comes after it.
 pub type Stage = telling | interrupted | told | lights_out | listening(Int) | talking | morning
 
@@ -28,6 +30,12 @@ pub type Game { pub readonly tale: Tale, pub readonly stage: Stage }
   claim if @stage == :interrupted { @tale.beats.last()?.reply is some(:corrects(_)) }
   // A move only ever adds to what's been said.
   claim every method { @tale.continues(old @tale) }
+  // No move gets past an idea without stopping to show it.
+  claim every method {
+    every idea in @tale.ideas {
+      if @has_aired(idea) { (old self).has_aired(idea) or @is_showing(idea) }
+    }
+  }
 
 fn Game.new(trouble: Trouble) -> Game { Game { tale: Tale(trouble), stage: :telling } }
 
@@ -160,8 +168,35 @@ pub fn Game.whisper(self, night: Night) -> Text? {
 }
 
 pub fn Game.idea(self, night: Night) -> Idea? {
+  claim every idea in @tale.ideas {
+    (result == idea) == (idea.night == night and night <= @nights_done())
+  }
+
   if night > @nights_done() { return none }
   @tale.ideas.first_where(idea => idea.night == night)
+}
+
+// Whether the game once stood at lights out with this as that night's idea, which the page shows.
+spec fn was_shown(idea: Idea, trouble: Trouble, moves: [Move]) -> Bool {
+  any count in 0..=moves.size { replayed(trouble, moves[..count]).is_showing(idea) }
+}
+
+spec fn Game.has_aired(self, idea: Idea) -> Bool {
+  @tale.ideas.has(idea) and idea.night <= @nights_done()
+}
+
+spec fn Game.is_showing(self, idea: Idea) -> Bool {
+  @stage == :lights_out and @idea(@night()) == idea
+}
+
+// By the time that she tells her story, she has said each of her ideas aloud.
+pub proof fn ideas_are_shown_first(trouble: Trouble, moves: List<Move>) {
+  spec game = replayed(trouble, moves)
+  claim if game.stage is :listening(_) | :talking | :morning {
+    every idea in game.tale.ideas { was_shown(idea, trouble, moves) }
+  }
+
+  shown_by_lights_out(trouble, moves)
 }
 
 // However a game goes on, all that was said at an earlier point of it still stands.

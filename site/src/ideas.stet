@@ -13,6 +13,12 @@ pub fn has_turned_away(story: [Beat]) -> Bool {
 
 // `beats` ends with the whole of this night's story.
 pub fn suggestion(trouble: Trouble, night: Night, beats: [Beat], earlier: [Idea]) -> Detail? {
+  // She only asks for her own place or for what touches her trouble, and never for anything twice.
+  claim if result is some(wish) {
+    (wish == her_place(trouble) or wish.speaks_to(trouble))
+      and every idea in earlier { idea.detail != wish }
+  }
+
   story = beats.filter(beat => beat.line.night == night)
   if has_turned_away(story) or calendar.day(trouble, night).mood == :hard { return none }
 
@@ -33,6 +39,8 @@ table her_place(trouble: Trouble) -> Detail {
 // A change that she refused on an earlier night stays with her if it touched her trouble, and comes
 // back as her own idea.
 fn second_thoughts(trouble: Trouble, night: Night, beats: [Beat]) -> List<Detail> {
+  claim every thought in result { thought.speaks_to(trouble) }
+
   var thoughts = List<Detail>()
   for beat in beats {
     :corrects(correction) = beat.reply else continue

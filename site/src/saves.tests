@@ -4,6 +4,7 @@
 import json
 import test_tabs { css, open_blank_tab }
 
+import ./browsing { last_said, open_game, press, store_game }
 import ./details { Detail, Trouble }
 import ./game { Game, Save }
 import ./retelling
@@ -87,4 +88,23 @@ test "the page opens an old save with the same changes and suggestions in its no
   expect said(trouble, "suggested").all(words => clues.has("Nell: {words}"))
   tab.click("Tellings")
   expect tab.texts(css(".notebook .changed")).sorted() == said(trouble, "accepted").sorted()
+}
+
+// The proof that her ideas are shown ends at `Game.idea`. This takes each of them on to the screen.
+test "every suggestion is the last thing that she says at lights out on its night" with test_tabs {
+  set_time_limit(2m)
+  trouble = each(Trouble.all)
+  moves = old_save(trouble).moves
+  tab = open_game(trouble, [])
+  var game = Game.load(Save { trouble }), shown = List<Text>()
+  for i, move in moves {
+    game.play(move)
+    if game.stage != :lights_out or game.idea(game.night()) is none { continue }
+    store_game(tab, trouble, moves[..i])
+    tab.reload()
+    press(tab, "Turn out the light")
+    shown.push(last_said(tab))
+  }
+
+  expect shown == said(trouble, "suggested")
 }

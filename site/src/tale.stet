@@ -4,6 +4,7 @@ import ./calendar { Night, your_nights }
 import ./cast { Cast }
 import ./details { Detail, Part, Trouble, is_small_change, part_count }
 import ./ideas
+import ./script/nell
 import ./script/parent
 import ./temper { Change, Step }
 
@@ -53,6 +54,11 @@ pub type Tale {
         and correction.tried.detail.part == beat.line.detail.part
         and correction.tried.detail != beat.line.detail
     }
+  }
+  // She has at most one idea a night, once that night's story is whole, and she has words for it.
+  claim every i in 1..@ideas.size { @ideas[i - 1].night < @ideas[i].night }
+  claim every idea in @ideas {
+    idea.night * part_count <= @beats.size and nell.can_suggest.has(idea.detail)
   }
   // Nothing that's been said is ever altered or taken back.
   claim every method { @continues(old self) }

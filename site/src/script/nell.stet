@@ -173,3 +173,6 @@ pub table suggestion(detail: Detail) -> Str {
   :mend        => "What if we went back and mended it? I thought of that myself."
   else         => ""
 }
+
+// The build works this out for the proof that she has words for every idea.
+pub const can_suggest = Detail.all.filter(it => not suggestion(it).is_blank())
