@@ -6,6 +6,9 @@ import ./pose
 import ./views/bedside { Bedside }
 import ./wall
 
+// Nothing writes the saved game but making a move, and beginning a new game.
+claim never uses Storage.set except [play.make, play.begin]
+
 // This is on the wall until the player begins.
 const sample = wall.fresh([:fox, :sea, :dragon, :watching, :wave, :light_on])
 

@@ -1,6 +1,6 @@
 import test_tabs { css, open_tab, wait }
 
-import ./browsing { choose, fortnight, last_said, nights, open_game, press }
+import ./browsing { choose, fortnight, last_said, nights, open_game, press, store_game }
 import ./details { Trouble }
 
 with test_tabs
@@ -102,6 +102,30 @@ test "two tabs tell one story between them" {
   choose(first, ["Owl"])
   choose(second, ["Over the sea"])
   expect first.count(css(".line")) == 2 and first.texts(css(".line")) == second.texts(css(".line"))
+}
+
+test "turning out the light in two tabs at once doesn't skip her suggestion" {
+  told = nights(2) + [:tell_the_rest]
+  tab = open_game(:left_out, told)
+  store_game(tab, :left_out, told + [:go_on], is_heard: false)
+  press(tab, "Turn out the light")
+  expect last_said(tab).starts_with("Tomorrow the bed could go where the lost socks go.")
+  press(tab, "Good night, Nell")
+  expect tab.texts(css("h2")) == ["Thursday night 4 of 14"]
+}
+
+test "a tab that has fallen behind catches up, and doesn't tell a night that it never showed" {
+  tab = open_game(:left_out, nights(1))
+  store_game(tab, :left_out, nights(5), is_heard: false)
+  press(tab, "Tell it all like last time")
+  expect tab.texts(css("h2")) == ["Saturday night 6 of 14"] and tab.count(css(".line")) == 0
+}
+
+test "a welcome that has fallen behind doesn't erase the game in another tab" {
+  tab = open_tab("/")
+  store_game(tab, :left_out, nights(5), is_heard: false)
+  press(tab, "Go upstairs")
+  expect tab.texts(css("h2")) == ["Saturday night 6 of 14"]
 }
 
 test "a save that can't be read leads to the welcome" {

@@ -7,8 +7,10 @@ import ./examples { opening, tell_night }
 import ./game { Move, Save }
 import ./tale { Tale }
 
-pub fn store_game(tab: BrowserTab, trouble: Trouble, moves: List<Move>) {
-  tab.store(:local, "bookmark", "\{\"save\":{json.encode(Save { trouble, moves })}}")
+// This is what another tab does when it saves. A tab that's frozen doesn't hear of it.
+pub fn store_game(tab: BrowserTab, trouble: Trouble, moves: List<Move>, is_heard: Bool = true) {
+  text = "\{\"save\":{json.encode(Save { trouble, moves })}}"
+  tab.store(:local, "bookmark", text, is_heard: is_heard)
 }
 
 pub fn open_game(trouble: Trouble, moves: List<Move>) -> BrowserTab {

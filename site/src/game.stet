@@ -61,6 +61,19 @@ pub fn Game.load(save: Save) -> Game {
   game
 }
 
+// Saves a move that the player chose while looking at `shown`. If another tab has played on since
+// then, the move would answer a question that they weren't asked, so it's dropped.
+pub fn Save.add(edit self, move: Move, shown: Save) {
+  spec before = replayed(old @trouble, old @moves)
+  spec is_fair = old self == shown and before.can_make(move)
+  claim if is_fair { @moves == old @moves + [move] and @trouble == old @trouble } else { identical(self, old self) }
+
+  // So what's replayed from now on is the game that they saw, with just that move made.
+  claim if is_fair { before.after(move) == replayed(@trouble, @moves) }
+
+  if self == shown and Game.load(self).allows(move) { @moves.push(move) }
+}
+
 // Returns false, and does nothing, if the move can't be made now.
 pub fn Game.play(edit self, move: Move) -> ignorable Bool {
   claim result == (old self).can_make(move)

@@ -24,9 +24,10 @@ action pause() {
 
 pub fn make(move: Move) {
   if pause.running { return }
+  shown = copy @bookmark.value.save else return
   pause()
   @bookmark.change(it => {
-    if edit it.save is some(save) and Game.load(save).allows(move) { save.moves.push(move) }
+    if edit it.save is some(save) { save.add(move, shown) }
   })
 }
 
@@ -41,5 +42,10 @@ pub fn begin() {
     Random.below(Trouble.all.size)
   }
 
-  @bookmark.set(Bookmark { save: Save { trouble: Trouble.all[index % Trouble.all.size] } })
+  // The only game that may be forgotten is the one on this screen.
+  shown = copy @bookmark.value.save
+  trouble = Trouble.all[index % Trouble.all.size]
+  @bookmark.change(it => {
+    if it.save == shown { it.save = Save { trouble } }
+  })
 }
