@@ -66,7 +66,11 @@ pub fn Game.load(save: Save) -> Game {
 pub fn Save.add(edit self, move: Move, shown: Save) {
   spec before = replayed(old @trouble, old @moves)
   spec is_fair = old self == shown and before.can_make(move)
-  claim if is_fair { @moves == old @moves + [move] and @trouble == old @trouble } else { identical(self, old self) }
+  claim if is_fair {
+    @moves == old @moves + [move] and @trouble == old @trouble
+  } else {
+    identical(self, old self)
+  }
 
   // So what's replayed from now on is the game that they saw, with just that move made.
   claim if is_fair { before.after(move) == replayed(@trouble, @moves) }

@@ -21,12 +21,46 @@ spec fn has_real_source(piece: Piece, tale: Tale) -> Bool {
   }
 }
 
+// No version of that part that you told has more hearts.
+spec fn is_favourite(detail: Detail, tale: Tale) -> Bool {
+  tale.has_told(detail) and every beat in tale.beats {
+    if beat.line.detail.part == detail.part {
+      attachment(tale.beats, beat.line.detail) <= attachment(tale.beats, detail)
+    }
+  }
+}
+
+// It's her favourite, or else a bolder idea of hers, and she has suggested nothing bolder still.
+spec fn is_her_choice(piece: Piece, tale: Tale) -> Bool {
+  mine = piece.detail
+  (any loved: Detail {
+    loved.part == mine.part
+      and is_favourite(loved, tale)
+      and (mine == loved or (piece.source == :her_idea and mine.boldness > loved.boldness))
+  })
+    and every idea in tale.ideas {
+      if idea.detail.part == mine.part { idea.detail.boldness <= mine.boldness }
+    }
+}
+
+spec fn is_first_telling(detail: Detail, night: Night, tale: Tale) -> Bool {
+  every beat in tale.beats {
+    if beat.line.detail == detail { night <= beat.line.night }
+  }
+}
+
 pub fn her_story(tale: Tale) -> List<Piece> {
   require tale.beats.size >= part_count
 
   // It's a whole story, and all of it comes from your tellings or from what she has suggested.
   claim result.size == part_count
   claim every i, piece in result { Int(piece.detail.part) == i and has_real_source(piece, tale) }
+  claim every piece in result { is_her_choice(piece, tale) }
+
+  // The page says "You first told this" of the night.
+  claim every piece in result {
+    if piece.source == :your_telling { is_first_telling(piece.detail, piece.night, tale) }
+  }
 
   Part.all.map(part => piece_for(tale, part))
 }
@@ -34,7 +68,8 @@ pub fn her_story(tale: Tale) -> List<Piece> {
 // She tells the version that she loves best, unless she has thought of something bolder herself.
 fn piece_for(tale: Tale, part: Part) -> Piece {
   require tale.beats.size >= part_count
-  claim result.detail.part == part and has_real_source(result, tale)
+  claim result.detail.part == part and has_real_source(result, tale) and is_her_choice(result, tale)
+  claim if result.source == :your_telling { is_first_telling(result.detail, result.night, tale) }
 
   line = best_loved(tale, part)
   var piece = Piece { detail: line.detail, source: :your_telling, night: line.night }
@@ -54,9 +89,16 @@ fn piece_for(tale: Tale, part: Part) -> Piece {
 fn best_loved(tale: Tale, part: Part) -> Line {
   require tale.beats.size >= part_count
   claim result.detail.part == part and any beat in tale.beats { beat.line == result }
+  claim is_favourite(result.detail, tale) and is_first_telling(result.detail, result.night, tale)
 
   var best = tale.beats[Int(part)].line
-  for beat in tale.beats {
+  for at, beat in tale.beats {
+    invariant every earlier in tale.beats[..at] {
+      if earlier.line.detail.part == part {
+        attachment(tale.beats, earlier.line.detail) <= attachment(tale.beats, best.detail)
+      }
+    }
+
     if beat.line.detail.part != part { continue }
     if attachment(tale.beats, beat.line.detail) >= attachment(tale.beats, best.detail) {
       best = beat.line

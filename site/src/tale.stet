@@ -112,6 +112,11 @@ pub fn Tale.has_suggested(self, detail: Detail) -> Bool {
 // Whether you can tell this detail next. You can only see one step of boldness past where the
 // story is, but you can always take up an idea of hers.
 pub fn Tale.is_offered(self, detail: Detail) -> Bool {
+  // You're never left with nothing to say, and can always tell it like last time.
+  claim if not @is_finished() and detail.part == @next_part() {
+    if detail.boldness == 0 or @last_time()?.detail == detail { result }
+  }
+
   if @is_finished() or detail.part != @next_part() { return false }
   last = @last_time() else return detail.boldness == 0
   if detail.boldness == 0 or detail == last.detail or @has_suggested(detail) { return true }
