@@ -26,6 +26,4 @@ proof fn shown_by_lights_out(trouble: Trouble, moves: [Move]) {
 proof fn stays_shown(idea: Idea, trouble: Trouble, moves: [Move]) {
   require moves.size > 0 and was_shown(idea, trouble, moves[..moves.size - 1])
   claim was_shown(idea, trouble, moves)
-
-  prove every count in 0..moves.size { moves[..moves.size - 1][..count] == moves[..count] }
 }
