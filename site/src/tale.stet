@@ -191,7 +191,10 @@ pub fn Tale.answer(self, detail: Detail) -> Beat {
       and if temper.accepts(change, calendar.day(@trouble, @next_night())) {
         result.reply == :accepts(change) and result.line.detail == detail
       } else {
-        result.reply is :corrects(_) and result.line.detail == last.detail
+        result.reply is :corrects(correction)
+          and correction.change == change
+          and correction.tried.detail == detail
+          and result.line.detail == last.detail
       }
   }
 
