@@ -6,7 +6,7 @@ Something is wrong at school, and Nell, who is six, won't say what. For thirteen
     stet test           # needs Node 22.15 or later, and Chromium
     stet release        # writes the site to site/dist
 
-Each night, pick one way to tell each of the story's six parts. The notebook has her remarks, every past telling and some advice. The game is saved in the browser after each move. There are three different troubles, and what helps with one is the wrong lesson for another.
+Each night, pick one way to tell each of the story's six parts. The notebook has her remarks, every past telling and some advice. The game is saved in the browser after each move. If another tab has played on, a click in a tab that's behind only brings it up to date. There are three different troubles, and what helps with one is the wrong lesson for another.
 
 It's written in Stet, whose pages are experimental. It has only been tried in Chromium.
 
@@ -18,7 +18,9 @@ It's written in Stet, whose pages are experimental. It has only been tried in Ch
 
 - The strain is her hearts for the old detail, from 1 to 5. Add 1 for a small change, 3 for a big leap or nothing for her own idea, and 2 for each change that you've already tried that night.
 - The room is 2 after a hard day, 4 after an ordinary one and 5 after a good one. It's 2 more for a part that the day has left her curious about, and 2 less for one that she's clinging to.
-- A detail gains a heart on each night that it's told, up to a limit for its part, and loses one on each night that it's left out. Having to defend it adds one more for a night, and her own ideas start with up to three.
+- A small change is one step bolder or safer about the same trouble, or just as bold about another. A new companion, place or danger is always small.
+- A detail gains a heart on each night that it's told, and loses one on each night that it's left out. Telling it brings a companion straight up to 3, a danger to 2, and an idea of hers that she has just accepted to 3. The limit is 2 for a place, 3 for a reason or an ending, and 4 for the rest.
+- Having to defend a detail adds one more heart. That can take it over the limit, but only for a night.
 
 **Her final telling uses only details from your tellings, or ones that she has suggested aloud.** For each part she takes the told version with the most hearts, unless she has suggested a bolder one. The page says where each came from.
 
@@ -31,22 +33,51 @@ It's written in Stet, whose pages are experimental. It has only been tried in Ch
 
 ## What's proved
 
-These hold for every way of playing. A saved game is a list of moves that's replayed through the same rules.
+These hold for every way of playing, and for any list of moves in a save.
 
-- Each correction holds the exact words of a line from an earlier night, and the story goes back to that line's detail. Telling a line never alters an earlier one. (tale.stet)
-- The story changes from one night to the next just where she accepted a change. She never objects on the first night, or to a detail that's the same as last time. (tale.stet)
-- Her answer to each change is that of one rule, which is given her attachment to the old detail and that night's day. (tale.stet)
-- Under that rule, more attachment never makes her readier to accept, and a better mood never makes her less ready. After a hard day, she won't give up a detail with four hearts or more, except for an idea of her own. After a good day she'll take a small change that's the night's first, unless she's clinging to that part or it has all five hearts. (temper.stet)
-- Her story has all six parts, and each is a detail that you told, or that's recorded as her suggestion, on the night that's given as its source. (retelling.stet)
-- She doesn't tell it until you've had all thirteen nights. (game.stet)
+**What was said** (tale.stet, cast.stet)
+
+- Each line that you told, or that she stopped, is the script's line for its detail, filled in with that night's companion and danger.
+- Each correction holds the exact words of a line from an earlier night. They're also how that part went last night, and the story goes back to that detail.
+- The story changes from one night to the next just where she accepted a change. She never objects on the first night, or to a detail that's the same as last time, and that detail is always on offer.
+
+**Her answers** (tale.stet, temper.stet, beats.stet, details.stet)
+
+- She accepts a change just if its strain fits that night's room, with the very numbers above.
+- Her hearts are counted as above. She has none for a detail that you never told, and at least one for the version that she heard last.
+- A change counts as her idea just if she has suggested it, and otherwise it's small or big as above. The earlier changes that count against it are tonight's, whether she accepted or stopped them.
+- More attachment never makes her readier to accept, and a better mood never makes her less ready. After a hard day, she won't give up a detail with four hearts or more, except for an idea of her own. After a good day she'll take a small change that's the night's first, unless she's clinging to that part or it has all five hearts.
+
+**Moves and saves** (game.stet, app.stet)
+
+- A move is made just if it's one that's open at that point, and a refused move changes nothing. No move alters or removes a line or an idea.
+- Choosing a detail adds one line, and going on adds none. Telling the rest finishes that night like last time.
+- Loading a save gives the game that its moves make, one after another, so all that was said at an earlier point still stands.
+- A move is added to a save just if it's open and the save is the one that the player was looking at. Nothing writes to storage but making a move and beginning a new game.
+
+**Her ideas and her story** (ideas.stet, game.stet, retelling.stet)
+
+- She has at most one idea a night. It's her own place or touches her trouble, it's one that she hasn't had before, and the script has words for it.
+- She doesn't tell her story until you've had all thirteen nights. By then, for each of her ideas, the game has stopped at lights out with that as the idea to show.
+- Her story has all six parts, and each is a detail that you told or she suggested, on the night that's given as its source. For one of yours, that's the first night you told it.
+- Each part is a told version with the most hearts, or else a bolder idea of hers, and she has suggested none that's bolder still.
+
+### Where the proofs stop
+
+- **At the screen.** They're about the game that the views are given. That the views draw its lines, quotations and ideas is only tested. So is that play.stet passes the right save, and that beginning again forgets only the game on the screen.
+- **At the script and the calendar.** The claims read the same tables of lines, details and days as the code does, and fill in blanks with the same function. What's in those tables, and that the right name goes in each blank, is only tested.
+- **At one version of the page.** A save holds moves and not their results, so no proof says that a later version replays it alike. Changing a number in the strain, the room or the hearts breaks a claim, and the tests below hold the rest.
+- **At the browser's storage.** A save that's edited by hand is replayed by the rules, but nobody need have seen its moves. If two tabs save within a few milliseconds of each other, one move may be lost.
+- **At calls that return.** Nothing proves that the page never panics. Some indexes, ranges and sums are checked at run time, mostly in the drawings and the views. So are that a night has had at most six changes, and that her story is only asked for after a whole night. A save's shape is checked when it's read, and one that can't be read leads to the welcome.
 
 ## What's only tested
 
-- The exact numbers above, how hearts are counted, and which version she picks for her story.
-- When she makes a suggestion and what it is, and that the page shows it.
+- That saved games keep their past. saves.tests replays a whole old save for each trouble, with accepted and stopped changes, and compares its words, quotations, suggestions and last story with what's recorded in golden/. Between them they have every line and every suggestion. model.tests has its own copy of every number and every day, and plays random games against the real rules. **If a change fails either one, it would rewrite games that are under way,** so keep the old rules for those saves, and don't just update the test.
+- Which bolder details are on offer, when she makes a suggestion and which it is, and how she breaks a tie for her story. The model covers these too.
+- That she quotes the first night on which you used those words.
 - That her words come from what was said. her_telling.tests checks each word of every line that she can tell, for a detail that you told and for one that she only suggested. hearing.tests lists the asides, small words and rewordings that it allows her. lessons.tests checks that what she took from an idea borrows no words from your line for it.
 - That every trouble can be fully answered, from any first reason, rescue and ending.
-- What the page shows. playthrough.tests plays whole games, and checks each quotation against the lines that were on the screen on the night she names, and her story and its words against the wall, your lines and her suggestions. Other page tests cover the drawings, the notebook, the ending, reloads, two tabs, double clicks and a small phone.
+- What the page shows. saves.tests sees each of her 21 suggestions on the screen at lights out. playthrough.tests plays whole games, and checks each quotation against the lines that were on the screen on the night she names, and her story and its words against the wall, your lines and her suggestions. Other page tests cover the drawings, the notebook, the ending, reloads, two tabs, a tab that has fallen behind, double clicks and a small phone.
 
 Whether she puts those words together to mean the same as you did, and whether the drawings look right, were only checked by eye.
 
@@ -57,10 +88,12 @@ All of this is in site/src, and it gives the story away.
 | | |
 |-|-|
 | details, temper, beats, tale, ideas, retelling, game | The rules, in the order to read them |
+| proofs/ | Lemmas for the claims in tale and game |
 | calendar, days/ | What happens on each day of each trouble |
 | cast, script/ | The story's words, and Nell's |
 | play | The saved game |
 | pose, wall, picture/ | The bedroom and the chalk drawings |
 | app, views/ | The words and the controls |
+| golden/ | Old saves, and what happened in them |
 
 The page uses Stet's look, icons, dialogs and tabs. None of the other parts fit it.
