@@ -53,9 +53,9 @@ These hold for every way of playing, and for any list of moves in a save.
 - A move is made just if it's one that's open at that point, and a refused move changes nothing. No move alters or removes a line or an idea.
 - Choosing a detail adds one line, and going on adds none. Telling the rest finishes that night like last time.
 - Loading a save gives the game that its moves make, one after another, so all that was said at an earlier point still stands.
-- A move is added to a save just if it's open and the save is the one that the player was looking at. Nothing writes to storage but making a move and beginning a new game.
+- A move is added to a save just if it's open and the save is the one that the player was looking at. Nothing writes the save but making a move and beginning a new game.
 
-**Her ideas and her story** (ideas.stet, game.stet, retelling.stet)
+**Her ideas and her story** (tale.stet, game.stet, retelling.stet)
 
 - She has at most one idea a night. It's her own place or touches her trouble, it's one that she hasn't had before, and the script has words for it.
 - She doesn't tell her story until you've had all thirteen nights. By then, for each of her ideas, the game has stopped at lights out with that as the idea to show.

@@ -53,6 +53,12 @@ spec fn Game.can_make(self, move: Move) -> Bool {
   }
 }
 
+spec fn Game.has_told_the_rest(self, before: Tale) -> Bool {
+  @stage == :told
+    and @tale.beats.size == before.next_night() * part_count
+    and every i in before.beats.size..@tale.beats.size { @tale.beats[i].reply is :listens }
+}
+
 pub fn Game.load(save: Save) -> Game {
   claim result == replayed(save.trouble, save.moves)
 
@@ -90,6 +96,9 @@ pub fn Game.play(edit self, move: Move) -> ignorable Bool {
 
   claim if move == :go_on { identical(@tale, old @tale) }
 
+  // Telling the rest finishes tonight's story, and no more, with last night's details.
+  claim if result and move == :tell_the_rest { @has_told_the_rest(old @tale) }
+
   match move {
     :tell(detail) => @tell(detail)
     :tell_the_rest => @tell_the_rest()
@@ -121,15 +130,18 @@ fn Game.tell(edit self, detail: Detail) -> Bool {
 }
 
 fn Game.tell_the_rest(edit self) -> Bool {
-  // It finishes tonight's story, and no more, with last night's details.
-  claim if result {
-    @stage == :told and @tale.beats.size == (old @tale).next_night() * part_count
-  }
-
-  claim every i in old @tale.beats.size..@tale.beats.size { @tale.beats[i].reply is :listens }
+  claim if result { @has_told_the_rest(old @tale) }
 
   if @stage != :telling or @tale.last_time() is none { return false }
-  while @tale.last_time() is some(last) and @tell(last.detail) {}
+  spec start = @tale.beats.size
+  spec end = @tale.next_night() * part_count
+  while @tale.last_time() is some(last) and @tell(last.detail) {
+    // These keep the proof quick.
+    invariant start <= @tale.beats.size <= end
+    invariant @stage == if @tale.beats.size < end { :telling } else { :told }
+    invariant every i in start..@tale.beats.size { @tale.beats[i].reply is :listens }
+  }
+
   true
 }
 

@@ -30,7 +30,7 @@ pub fn suggestion(trouble: Trouble, night: Night, beats: [Beat], earlier: [Idea]
   )
 }
 
-table her_place(trouble: Trouble) -> Detail {
+pub table her_place(trouble: Trouble) -> Detail {
   :left_out  => :socks
   :picked_on => :jellies
   :guilty    => :umbrellas

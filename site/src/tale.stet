@@ -60,6 +60,11 @@ pub type Tale {
   claim every idea in @ideas {
     idea.night * part_count <= @beats.size and nell.can_suggest.has(idea.detail)
   }
+  // Each is her own place or touches her trouble, and none comes twice.
+  claim every i, idea in @ideas {
+    (idea.detail == ideas.her_place(@trouble) or idea.detail.speaks_to(@trouble))
+      and every j in 0..i { @ideas[j].detail != idea.detail }
+  }
   // Nothing that's been said is ever altered or taken back.
   claim every method { @continues(old self) }
 
