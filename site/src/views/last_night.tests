@@ -169,6 +169,13 @@ test "once you've told her idea, even only once, it has your star and is still c
   expect reason.line == "Nell: And it was looking and looking for its star."
 }
 
+test "a detail that you told and dropped before she suggested it isn't called her own idea" {
+  tab = open_game(:guilty, fortnight(:guilty, [(2, :searching), (3, :wicked)]))
+  reason = hear_part(tab, :reason, 6)
+  expect reason.suggestion == "Nell: What if the Dragon has lost something, and it's only looking?"
+  expect reason.source == "You had told this, and she asked for it back on the first Saturday"
+}
+
 test "a parent who did tell the knees, the sky or the glue still hears them" {
   tab = open_game(:picked_on, fortnight(:picked_on, [(3, :hold_hands)]))
   hear_her_story(tab)
