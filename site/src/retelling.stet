@@ -49,6 +49,20 @@ spec fn is_first_telling(detail: Detail, night: Night, tale: Tale) -> Bool {
   }
 }
 
+// Whoever is credited with a detail brought it up before the other did. On any one night, your
+// story comes before her suggestion.
+spec fn is_fairly_credited(piece: Piece, tale: Tale) -> Bool {
+  had_told = any beat in tale.beats {
+    beat.line.detail == piece.detail and beat.line.night <= piece.night
+  }
+
+  had_suggested = any idea in tale.ideas {
+    idea.detail == piece.detail and idea.night < piece.night
+  }
+
+  not had_suggested and (piece.source == :her_idea) != had_told
+}
+
 pub fn her_story(tale: Tale) -> List<Piece> {
   require tale.beats.size >= part_count
 
@@ -56,6 +70,7 @@ pub fn her_story(tale: Tale) -> List<Piece> {
   claim result.size == part_count
   claim every i, piece in result { Int(piece.detail.part) == i and has_real_source(piece, tale) }
   claim every piece in result { is_her_choice(piece, tale) }
+  claim every piece in result { is_fairly_credited(piece, tale) }
 
   // The page says "You first told this" of the night.
   claim every piece in result {
@@ -70,6 +85,7 @@ fn piece_for(tale: Tale, part: Part) -> Piece {
   require tale.beats.size >= part_count
   claim result.detail.part == part and has_real_source(result, tale) and is_her_choice(result, tale)
   claim if result.source == :your_telling { is_first_telling(result.detail, result.night, tale) }
+  claim is_fairly_credited(result, tale)
 
   line = best_loved(tale, part)
   var piece = Piece { detail: line.detail, source: :your_telling, night: line.night }
