@@ -22,7 +22,7 @@ It's written in Stet, whose pages are experimental. It has only been tried in Ch
 - A detail gains a heart on each night that it's told, and loses one on each night that it's left out. Telling it brings a companion straight up to 3, a danger to 2, and an idea of hers that she has just accepted to 3. The limit is 2 for a place, 3 for a reason or an ending, and 4 for the rest.
 - Having to defend a detail adds one more heart. That can take it over the limit, but only for a night.
 
-**Her final telling uses only details from your tellings, or ones that she has suggested aloud.** For each part she takes the told version with the most hearts, unless she has suggested a bolder one. The page says where each came from.
+**Her final telling uses only details from your tellings, or ones that she has suggested aloud.** For each part she takes the told version with the most hearts, unless she has suggested a bolder one. The page says where each came from. It's her own idea only if she suggested it before you told it. If you had told it and dropped it, the page says that she asked for it back.
 
 **The same goes for her words.** Each creature, object, event and saying in her telling was in a line that you told in that game, or in a suggestion that she made aloud in it. Her manner is her own, such as "you have to gasp".
 
@@ -60,6 +60,7 @@ These hold for every way of playing, and for any list of moves in a save.
 - She has at most one idea a night. It's her own place or touches her trouble, it's one that she hasn't had before, and the script has words for it.
 - She doesn't tell her story until you've had all thirteen nights. By then, for each of her ideas, the game has stopped at lights out with that as the idea to show.
 - Her story has all six parts, and each is a detail that you told or she suggested, on the night that's given as its source. For one of yours, that's the first night you told it.
+- A detail is credited as her own idea just if you hadn't told it by that night, and never to a night after she had suggested it.
 - Each part is a told version with the most hearts, or else a bolder idea of hers, and she has suggested none that's bolder still.
 
 ### Where the proofs stop

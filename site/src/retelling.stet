@@ -5,7 +5,8 @@ import ./cast { Cast }
 import ./details { Detail, Part, Trouble, part_count }
 import ./tale { Tale }
 
-pub type Source = your_telling | her_idea
+// `asked_back` is a detail that she suggested after you had told it and dropped it.
+pub type Source = your_telling | her_idea | asked_back
 
 // One detail of her story, and where and when she got it.
 pub data Piece { detail: Detail, source: Source, night: Night }
@@ -15,7 +16,7 @@ spec fn has_real_source(piece: Piece, tale: Tale) -> Bool {
     :your_telling => any beat in tale.beats {
       beat.line.detail == piece.detail and beat.line.night == piece.night
     }
-    :her_idea => any idea in tale.ideas {
+    :her_idea | :asked_back => any idea in tale.ideas {
       idea.detail == piece.detail and idea.night == piece.night
     }
   }
@@ -36,7 +37,7 @@ spec fn is_her_choice(piece: Piece, tale: Tale) -> Bool {
   (any loved: Detail {
     loved.part == mine.part
       and is_favourite(loved, tale)
-      and (mine == loved or (piece.source == :her_idea and mine.boldness > loved.boldness))
+      and (mine == loved or (piece.source != :your_telling and mine.boldness > loved.boldness))
   })
     and every idea in tale.ideas {
       if idea.detail.part == mine.part { idea.detail.boldness <= mine.boldness }
@@ -93,11 +94,17 @@ fn piece_for(tale: Tale, part: Part) -> Piece {
     if idea.detail.part != part { continue }
     is_bolder = idea.detail.boldness > piece.detail.boldness
     if is_bolder or (idea.detail == piece.detail and idea.night < piece.night) {
-      piece = Piece { detail: idea.detail, source: :her_idea, night: idea.night }
+      piece = Piece { detail: idea.detail, source: source_of(idea, tale), night: idea.night }
     }
   }
 
   piece
+}
+
+fn source_of(idea: Idea, tale: Tale) -> Source {
+  was_yours =
+    tale.beats.any(beat => beat.line.detail == idea.detail and beat.line.night <= idea.night)
+  if was_yours { :asked_back } else { :her_idea }
 }
 
 // Returns the first telling of the detail that she's most attached to. In a tie, the detail that

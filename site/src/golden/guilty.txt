@@ -53,4 +53,4 @@ Night 14
   your_telling: storm (3)
   her_idea: sad (9)
   her_idea: own_up (13)
-  her_idea: mend (10)
+  asked_back: mend (10)

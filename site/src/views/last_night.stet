@@ -23,6 +23,8 @@ fn provenance(piece: Piece) -> Text {
   match piece.source {
     :your_telling => "You first told this on {calendar.full_name(piece.night)}"
     :her_idea => "Her own idea, from {calendar.full_name(piece.night)}"
+    :asked_back =>
+      "You had told this, and she asked for it back on {calendar.full_name(piece.night)}"
   }
 }
 
