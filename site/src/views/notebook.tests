@@ -1,4 +1,4 @@
-import test_tabs { css }
+import test_tabs { css, open_tab }
 
 import ../browsing { choose, fortnight, nights, open_game, press }
 
@@ -51,6 +51,21 @@ test "starting over asks first" {
   tab.click("Forget these nights")
   expect tab.texts(css("h2")) == ["Monday night 1 of 14"]
     and tab.has_text(css(".today"), "told her shoes")
+}
+
+test "a question about starting over that's left open can't erase a game begun in another tab" {
+  first = open_game(:guilty, nights(2))
+  second = open_tab("/")
+  for tab in [first, second] {
+    tab.click("Notebook")
+    tab.click("How it works")
+    tab.click("Start over")
+  }
+
+  press(second, "Forget these nights")
+  choose(second, ["Owl", "Over the sea"])
+  press(first, "Forget these nights")
+  expect second.count(css(".line")) == 2 and first.texts(css(".line")) == second.texts(css(".line"))
 }
 
 // A save holds only moves, so rewording a line or a suggestion would rewrite a player's past.
