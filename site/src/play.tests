@@ -1,0 +1,53 @@
+import json
+import test_tabs { BrowserTab, open_tab, wait }
+
+import ./browsing { fortnight, nights, open_game, press, store_game }
+
+with test_tabs
+
+type WayToBegin = welcome | morning | notebook
+
+// Goes as far as the press that would begin a new game, and returns that button's label.
+fn about_to_begin(way: WayToBegin) -> (BrowserTab, Text) {
+  match way {
+    :welcome => (open_tab("/"), "Go upstairs")
+    :morning => {
+      tab = open_game(:guilty, fortnight(:guilty, []) + List.filled(8, Move.go_on))
+      (tab, "Begin again, with a different trouble")
+    }
+    :notebook => {
+      tab = open_game(:guilty, nights(2))
+      for label in ["Notebook", "How it works", "Start over"] { tab.click(label) }
+      (tab, "Forget these nights")
+    }
+  }
+}
+
+fn saved_in(tab: BrowserTab) -> Save? {
+  json.decode<Bookmark>(tab.stored(:local, "bookmark") else panic("nothing is saved")).save
+}
+
+test "every way of beginning replaces the game that the player meant to forget" {
+  way = each(WayToBegin.all)
+  (tab, button) = about_to_begin(way)
+  press(tab, button)
+  expect saved_in(tab)?.moves == some([])
+  expect way == :welcome or saved_in(tab)?.trouble == :left_out
+}
+
+test "no way of beginning forgets what another tab played after the player was asked" {
+  way = each(WayToBegin.all)
+  theirs = each(
+    Save { trouble: :guilty, moves: nights(2) + [:tell(:fox)] },
+    Save { trouble: :picked_on, moves: nights(2) },
+  )
+  is_heard = each(true, false)
+  (tab, button) = about_to_begin(way)
+  store_game(tab, theirs.trouble, theirs.moves, is_heard: is_heard)
+  wait(1s)
+
+  // A tab that hears of it draws their game, and only an open question keeps its button.
+  if way == :notebook or not is_heard { press(tab, button) }
+  expect saved_in(tab) == theirs and not tab.is_visible(button)
+  expect tab.is_visible("night 3 of 14")
+}
