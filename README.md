@@ -6,7 +6,7 @@ Something is wrong at school, and Nell, who is six, won't say what. For thirteen
     stet test           # needs Node 22.15 or later, and Chromium
     stet release        # writes the site to site/dist
 
-Each night, pick one way to tell each of the story's six parts. The notebook has her remarks, every past telling and some advice. The game is saved in the browser after each move. If another tab has played on, a click in a tab that's behind only brings it up to date. There are three different troubles, and what helps with one is the wrong lesson for another.
+Each night, pick one way to tell each of the story's six parts. The notebook has her remarks, every past telling and some advice. The game is saved in the browser after each move. If another tab has played on, a click in a tab that's behind only brings it up to date. So does saying yes to a "Start over?" that was asked before then. There are three different troubles, and what helps with one is the wrong lesson for another.
 
 It's written in Stet, whose pages are experimental. It has only been tried in Chromium.
 
@@ -65,7 +65,7 @@ These hold for every way of playing, and for any list of moves in a save.
 
 ### Where the proofs stop
 
-- **At the screen.** They're about the game that the views are given. That the views draw its lines, quotations and ideas is only tested. So is that play.stet passes the right save, and that beginning again forgets only the game on the screen.
+- **At the screen.** They're about the game that the views are given. That the views draw its lines, quotations and ideas is only tested. So is that play.stet passes the right save, and that beginning again forgets only the game that the player was asked about.
 - **At the script and the calendar.** The claims read the same tables of lines, details and days as the code does, and fill in blanks with the same function. What's in those tables, and that the right name goes in each blank, is only tested.
 - **At one version of the page.** A save holds moves and not their results, so no proof says that a later version replays it alike. Changing a number in the strain, the room or the hearts breaks a claim, and the tests below hold the rest.
 - **At the browser's storage.** A save that's edited by hand is replayed by the rules, but nobody need have seen its moves. If two tabs save within a few milliseconds of each other, one move may be lost.
@@ -78,7 +78,7 @@ These hold for every way of playing, and for any list of moves in a save.
 - That she quotes the first night on which you used those words.
 - That her words come from what was said. her_telling.tests checks each word of every line that she can tell, for a detail that you told and for one that she only suggested. hearing.tests lists the asides, small words and rewordings that it allows her. lessons.tests checks that what she took from an idea borrows no words from your line for it.
 - That every trouble can be fully answered, from any first reason, rescue and ending.
-- What the page shows. saves.tests sees each of her 21 suggestions on the screen at lights out. playthrough.tests plays whole games, and checks each quotation against the lines that were on the screen on the night she names, and her story and its words against the wall, your lines and her suggestions. Other page tests cover the drawings, the notebook, the ending, reloads, two tabs, a tab that has fallen behind, double clicks and a small phone.
+- What the page shows. saves.tests sees each of her 21 suggestions on the screen at lights out. playthrough.tests plays whole games, and checks each quotation against the lines that were on the screen on the night she names, and her story and its words against the wall, your lines and her suggestions. play.tests tries each way of beginning a game while another tab plays. Other page tests cover the drawings, the notebook, the ending, reloads, two tabs, a tab that has fallen behind, double clicks and a small phone.
 
 Whether she puts those words together to mean the same as you did, and whether the drawings look right, were only checked by eye.
 

@@ -35,5 +35,7 @@ view Welcome() {
     </p>
     <p>"You have two weeks. Listen to what slips out, and change it a little at a time."</p>
   </div>
-  <footer><button class="primary" autofocus on.click={play.begin()}>"Go upstairs"</button></footer>
+  <footer>
+    <button class="primary" autofocus on.click={play.begin(none)}>"Go upstairs"</button>
+  </footer>
 }

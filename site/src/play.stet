@@ -10,9 +10,11 @@ Bookmark is Json
 
 live bookmark = storage.slot("bookmark", Bookmark {})
 
-// This is none until the player begins.
-pub live current = @bookmark.value.save.map(save => Game.load(save))
-pub live moves_made = @bookmark.value.save?.moves.size else 0
+// These are none until the player begins.
+pub live saved = @bookmark.value.save
+pub live current = @saved.map(save => Game.load(save))
+
+pub live moves_made = @saved?.moves.size else 0
 
 // The next button appears where the last one was, so the second half of a double click would
 // answer a question that the player hasn't read.
@@ -24,26 +26,22 @@ action pause() {
 
 pub fn make(move: Move) {
   if pause.running { return }
-  shown = copy @bookmark.value.save else return
+  shown = copy @saved else return
   pause()
   @bookmark.change(it => {
     if edit it.save is some(save) { save.add(move, shown) }
   })
 }
 
-// The first trouble is chosen at random. After that they take turns, so that none comes twice
-// before the player has met all three.
-pub fn begin() {
+// Begins a game in place of `shown`, which is the save that the player was asked about. If another
+// tab has played since then, they haven't agreed to forget that, so it's kept.
+pub fn begin(shown: Save?) {
   if pause.running { return }
   pause()
-  index = if @current is some(game) {
-    Int(game.tale.trouble) + 1
-  } else {
-    Random.below(Trouble.all.size)
-  }
 
-  // The only game that may be forgotten is the one on this screen.
-  shown = copy @bookmark.value.save
+  // The first trouble is chosen at random. After that they take turns, so that none comes twice
+  // before the player has met all three.
+  index = if shown is some(last) { Int(last.trouble) + 1 } else { Random.below(Trouble.all.size) }
   trouble = Trouble.all[index % Trouble.all.size]
   @bookmark.change(it => {
     if it.save == shown { it.save = Save { trouble } }

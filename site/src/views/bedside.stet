@@ -51,7 +51,7 @@ pub view Bedside(game: Game) {
         label={if count < part_count { "And then?" } else { "Say nothing, and wait" }}
       />
       :talking => <GoOn label="Tuck her in"/>
-      :morning => <button class="primary" on.click={play.begin()}>
+      :morning => <button class="primary" on.click={play.begin(play.saved)}>
         "Begin again, with a different trouble"
       </button>
     }

@@ -20,6 +20,8 @@ pub view Notebook(game: Game, on.close) {
   var section = Section.clues
 
   fn start_over() {
+    // Another tab may play on while the question is open.
+    shown = copy play.saved
     detail = "These nights will be forgotten, and something different will be wrong at school."
     if await dialog.confirm(
       "Start over?",
@@ -27,7 +29,7 @@ pub view Notebook(game: Game, on.close) {
       accept: "Forget these nights",
       is_destructive: true,
     ) {
-      play.begin()
+      play.begin(shown)
       await on.close()
     }
   }
