@@ -10,6 +10,14 @@ Each night, pick one way to tell each of the story's six parts. The notebook has
 
 It's written in Stet, whose pages are experimental. It has only been tried in Chromium.
 
+## Open questions for the owner
+
+1. **Should her chalk keep to what was said, as her words do?** Each detail has one drawing. So on the last night she draws a star for "It's lost something", a broken one for "It's sad, not angry" and a cracked one for "They go back to help", even if she only suggested those and nobody spoke of a star. The alternative is a plainer drawing for an idea that you never told.
+2. **Should she suggest something that you've already told?** She does if you've dropped it, and may add "I thought of that myself". Its button then says "her idea", and it's weighed as one. The alternative is that she never asks for such a detail, which would change saved games.
+3. **Should the heart for defending a detail always wear off?** It does only above the part's limit. Below that, a stopped change leaves her more attached until the detail reaches its limit anyway. Changing this would change saved games too.
+4. **Should a save name the version of the rules that it was played by?** It doesn't, and that's needed before any number, day or line is changed on purpose.
+5. **Should the page say when a save can't be read?** It just shows the welcome. Beginning a game then moves the old text to the storage key `bookmark.unread`, which nothing reads.
+
 ## The rules that it keeps
 
 **Her corrections quote a version that you really told.** A line counts as told once she has let you finish it. One that she stopped doesn't count.
@@ -29,7 +37,7 @@ It's written in Stet, whose pages are experimental. It has only been tried in Ch
 - If you've told a detail, even once, she retells your line, though the idea may still be credited to her. If she has only suggested it, she tells no more than her suggestion had.
 - The companion that she chose for her story is the one in all of its parts.
 - What she then says that she took from it doesn't lean on a line that you never told, either.
-- This doesn't cover the chalk. Each detail has one drawing, which may show more than she says.
+- This doesn't cover the chalk, which may show more than she says.
 
 ## What's proved
 
@@ -68,7 +76,7 @@ These hold for every way of playing, and for any list of moves in a save.
 - **At the screen.** They're about the game that the views are given. That the views draw its lines, quotations and ideas is only tested. So is that play.stet passes the right save, and that beginning again forgets only the game that the player was asked about.
 - **At the script and the calendar.** The claims read the same tables of lines, details and days as the code does, and fill in blanks with the same function. What's in those tables, and that the right name goes in each blank, is only tested.
 - **At one version of the page.** A save holds moves and not their results, so no proof says that a later version replays it alike. Changing a number in the strain, the room or the hearts breaks a claim, and the tests below hold the rest.
-- **At the browser's storage.** A save that's edited by hand is replayed by the rules, but nobody need have seen its moves. If two tabs save within a few milliseconds of each other, one move may be lost.
+- **At the browser's storage.** A save that's edited by hand is replayed by the rules, but nobody need have seen its moves. If two tabs save within a few milliseconds of each other, one move may be lost. A browser that's killed can lose its last minute of moves.
 - **At calls that return.** Nothing proves that the page never panics. Some indexes, ranges and sums are checked at run time, mostly in the drawings and the views. So are that a night has had at most six changes, and that her story is only asked for after a whole night. A save's shape is checked when it's read, and one that can't be read leads to the welcome.
 
 ## What's only tested
@@ -76,7 +84,7 @@ These hold for every way of playing, and for any list of moves in a save.
 - That saved games keep their past. saves.tests replays a whole old save for each trouble, with accepted and stopped changes, and compares its words, quotations, suggestions and last story with what's recorded in golden/. Between them they have every line and every suggestion. model.tests has its own copy of every number and every day, and plays random games against the real rules. **If a change fails either one, it would rewrite games that are under way,** so keep the old rules for those saves, and don't just update the test.
 - Which bolder details are on offer, when she makes a suggestion and which it is, and how she breaks a tie for her story. The model covers these too.
 - That she quotes the first night on which you used those words.
-- That her words come from what was said. her_telling.tests checks each word of every line that she can tell, for a detail that you told and for one that she only suggested. hearing.tests lists the asides, small words and rewordings that it allows her. lessons.tests checks that what she took from an idea borrows no words from your line for it.
+- That her words come from what was said. her_telling.tests checks each word of every line that she can tell, for a detail that you told and for one that she only suggested. hearing.tests lists the asides, small words and rewordings that it allows her. lessons.tests checks that what she took from an idea borrows no words from your line for it. That it leans on no other line was only checked by reading.
 - That every trouble can be fully answered, from any first reason, rescue and ending.
 - What the page shows. saves.tests sees each of her 21 suggestions on the screen at lights out. playthrough.tests plays whole games, and checks each quotation against the lines that were on the screen on the night she names, and her story and its words against the wall, your lines and her suggestions. play.tests tries each way of beginning a game while another tab plays. Other page tests cover the drawings, the notebook, the ending, reloads, two tabs, a tab that has fallen behind, double clicks and a small phone.
 

@@ -81,7 +81,7 @@ fn after_hearing(beat: Beat, hearts: Hearts) -> Hearts {
   part = beat.line.detail.part
   grown = (hearts + 1).clamp(part.first_hearts, part.most_hearts)
   match beat.reply {
-    // Having had to defend it, she holds it tighter for a night.
+    // Having had to defend it, she holds it tighter. Over the limit, that lasts only a night.
     :corrects(_) => min(grown + 1, max_hearts)
     :accepts(change) if change.step == :her_idea =>
       max(grown, min(hearts_for_her_idea, part.most_hearts))

@@ -97,7 +97,7 @@ table when_it_strikes_home(detail: Detail) -> Reaction {
   else         => Reaction {}
 }
 
-// What she says just before she quotes you. It names whatever weighed most against the change.
+// What she says just before she quotes you. She gives the first of these objections that applies.
 pub fn protest(correction: Correction, day: Day) -> Text {
   change = correction.change
   objection = if change.step == :her_idea {
