@@ -10,14 +10,6 @@ Each night, pick one way to tell each of the story's six parts. The notebook has
 
 It's written in Stet, whose pages are experimental. It has only been tried in Chromium.
 
-## Open questions for the owner
-
-1. **Should her chalk keep to what was said, as her words do?** Each detail has one drawing. So on the last night she draws a star for "It's lost something", a broken one for "It's sad, not angry" and a cracked one for "They go back to help", even if she only suggested those and nobody spoke of a star. The alternative is a plainer drawing for an idea that you never told.
-2. **Should she suggest something that you've already told?** She does if you've dropped it, and may add "I thought of that myself". Its button then says "her idea", and it's weighed as one. The alternative is that she never asks for such a detail, which would change saved games.
-3. **Should the heart for defending a detail always wear off?** It does only above the part's limit. Below that, a stopped change leaves her more attached until the detail reaches its limit anyway. Changing this would change saved games too.
-4. **Should a save name the version of the rules that it was played by?** It doesn't, and that's needed before any number, day or line is changed on purpose.
-5. **Should the page say when a save can't be read?** It just shows the welcome. Beginning a game then moves the old text to the storage key `bookmark.unread`, which nothing reads.
-
 ## The rules that it keeps
 
 **Her corrections quote a version that you really told.** A line counts as told once she has let you finish it. One that she stopped doesn't count.
@@ -28,16 +20,23 @@ It's written in Stet, whose pages are experimental. It has only been tried in Ch
 - The room is 2 after a hard day, 4 after an ordinary one and 5 after a good one. It's 2 more for a part that the day has left her curious about, and 2 less for one that she's clinging to.
 - A small change is one step bolder or safer about the same trouble, or just as bold about another. A new companion, place or danger is always small.
 - A detail gains a heart on each night that it's told, and loses one on each night that it's left out. Telling it brings a companion straight up to 3, a danger to 2, and an idea of hers that she has just accepted to 3. The limit is 2 for a place, 3 for a reason or an ending, and 4 for the rest.
-- Having to defend a detail adds one more heart. That can take it over the limit, but only for a night.
+- Having to defend a detail adds one more heart. That heart lasts, unless it's over the part's limit, when she has it only for a night.
 
-**Her final telling uses only details from your tellings, or ones that she has suggested aloud.** For each part she takes the told version with the most hearts, unless she has suggested a bolder one. The page says where each came from. It's her own idea only if she suggested it before you told it. If you had told it and dropped it, the page says that she asked for it back.
+**Her final telling uses only details from your tellings, or ones that she has suggested aloud.** For each part she takes the told version with the most hearts, unless she has suggested a bolder one. The page says where each came from. It's her own idea only if she suggested it before you told it.
+
+She may suggest a detail that you told and dropped, even with "I thought of that myself". It's offered and weighed as her idea, and the last night says that she asked for it back.
 
 **The same goes for her words.** Each creature, object, event and saying in her telling was in a line that you told in that game, or in a suggestion that she made aloud in it. Her manner is her own, such as "you have to gasp".
 
 - If you've told a detail, even once, she retells your line, though the idea may still be credited to her. If she has only suggested it, she tells no more than her suggestion had.
-- The companion that she chose for her story is the one in all of its parts.
+- Her story's companion is in all of its parts.
 - What she then says that she took from it doesn't lean on a line that you never told, either.
 - This doesn't cover the chalk, which may show more than she says.
+
+**A saved game opens where it was,** with the same lines, answers, suggestions and credits.
+
+- A save needs no version yet. Whoever first changes a number, a day or a line must keep the past of games under way.
+- Two tabs that save in the same instant may lose one move.
 
 ## What's proved
 
@@ -76,7 +75,7 @@ These hold for every way of playing, and for any list of moves in a save.
 - **At the screen.** They're about the game that the views are given. That the views draw its lines, quotations and ideas is only tested. So is that play.stet passes the right save, and that beginning again forgets only the game that the player was asked about.
 - **At the script and the calendar.** The claims read the same tables of lines, details and days as the code does, and fill in blanks with the same function. What's in those tables, and that the right name goes in each blank, is only tested.
 - **At one version of the page.** A save holds moves and not their results, so no proof says that a later version replays it alike. Changing a number in the strain, the room or the hearts breaks a claim, and the tests below hold the rest.
-- **At the browser's storage.** A save that's edited by hand is replayed by the rules, but nobody need have seen its moves. If two tabs save within a few milliseconds of each other, one move may be lost. A browser that's killed can lose its last minute of moves.
+- **At the browser's storage.** A save that's edited by hand is replayed by the rules, but nobody need have seen its moves. Nothing locks it against another tab. A browser that's killed can lose its last minute of moves.
 - **At calls that return.** Nothing proves that the page never panics. Some indexes, ranges and sums are checked at run time, mostly in the drawings and the views. So are that a night has had at most six changes, and that her story is only asked for after a whole night. A save's shape is checked when it's read, and one that can't be read leads to the welcome.
 
 ## What's only tested

@@ -1,6 +1,6 @@
 import test_tabs { BrowserTab, css }
 
-import ../browsing { fortnight, on_the_wall, open_game, press }
+import ../browsing { choose, fortnight, last_said, on_the_wall, open_game, press }
 import ../details { Detail, Part, Trouble }
 import ../game { Move }
 
@@ -174,6 +174,22 @@ test "a detail that you told and dropped before she suggested it isn't called he
   reason = hear_part(tab, :reason, 6)
   expect reason.suggestion == "Nell: What if the Dragon has lost something, and it's only looking?"
   expect reason.source == "You had told this, and she asked for it back on the first Saturday"
+}
+
+test "she may claim an ending that you told and dropped, and it's offered as her idea" {
+  moves = fortnight(:guilty, [(6, :letter), (9, :mend), (10, :letter)], stopped: [(8, :mend)])
+
+  // Each night is eight moves, and her correction adds one. This is lights out on the tenth.
+  tab = open_game(:guilty, moves[..80])
+  expect last_said(tab) == "What if we went back and mended it? I thought of that myself."
+  press(tab, "Good night, Nell")
+  choose(tab, ["Fox", "Over the sea", "The Dragon", "It's just wicked", "She hides"])
+  expect tab.texts(css("[data-kind=her_idea] .label")) == ["They go back to help"]
+  expect tab.texts(css("[data-kind=her_idea] small")) == ["her idea"]
+
+  ending = hear_part(open_game(:guilty, moves), :ending, 10)
+  expect ending.line.contains("glue")
+  expect ending.source == "You had told this, and she asked for it back on the second Wednesday"
 }
 
 test "a parent who did tell the knees, the sky or the glue still hears them" {
