@@ -22,6 +22,12 @@ pub view Writing(color: Color, x: Int, y: Int, words: Str, size: Int = 26) {
   <text class="writing {color.name}" x={x} y={y} font-size={size}>{words}</text>
 }
 
+// Says what these strokes show, so that a test can hold Nell's chalk to what was said. The drawing
+// for a detail that she can suggest has to be a row of these, and any Writing.
+pub view Thing(name: Str, children: view()) {
+  <g data-thing={name}>children()</g>
+}
+
 pub fn oval(x: Int, y: Int, half_width: Int, half_height: Int) -> Text {
   arc = "a{half_width} {half_height} 0 1 0"
   "M{x - half_width} {y}{arc} {2 * half_width} 0{arc} {-2 * half_width} 0Z"

@@ -1,6 +1,6 @@
 // Nell in chalk, and what she does when the danger comes. The origin is the middle of the mattress.
 import ../details { Detail }
-import ./chalk { Shape, Solid, Stroke, Writing, circle, heart, oval, star }
+import ./chalk { Shape, Solid, Stroke, Thing, Writing, circle, heart, oval, star }
 
 pub view Rescue(detail: Detail) {
   match detail {
@@ -10,9 +10,13 @@ pub view Rescue(detail: Detail) {
     }
     :peek => {
       <Lump/>
-      <Solid color={:white} d={oval(-44, -30, 5, 7) + oval(-28, -30, 5, 7)}/>
-      <Shape color={:yellow} d="M-24-80l24-98q52-2 76 40l-90 66Z"/>
-      <Solid color={:blue} d="M-42-60l14-22 16 12-18 18Z"/>
+      <Thing name="eyes">
+        <Solid color={:white} d={oval(-44, -30, 5, 7) + oval(-28, -30, 5, 7)}/>
+      </Thing>
+      <Thing name="torch">
+        <Shape color={:yellow} d="M-24-80l24-98q52-2 76 40l-90 66Z"/>
+        <Solid color={:blue} d="M-42-60l14-22 16 12-18 18Z"/>
+      </Thing>
     }
     :pillow => {
       <Sitting/>
@@ -27,12 +31,14 @@ pub view Rescue(detail: Detail) {
     }
     :wave => {
       <Sitting arms="M-38-36q26-8 30-52"/>
-      <Stroke color={:yellow} d="M-24-104q-6-8-2-16M6-100q8-6 6-16M-8-106v-14"/>
+      <Thing name="wave">
+        <Stroke color={:yellow} d="M-24-104q-6-8-2-16M6-100q8-6 6-16M-8-106v-14"/>
+      </Thing>
       <Writing color={:yellow} x={-6} y={-134} words="hi" size={22}/>
     }
     :hold_hands => {
       <Standing arms="M-38-70Q-8-36 26-34M-62-70l-22 26"/>
-      <Solid color={:pink} d={heart(4, -112, 17)}/>
+      <Thing name="heart"><Solid color={:pink} d={heart(4, -112, 17)}/></Thing>
     }
     :own_up => <Speaking words="it was me" arms="M-38-70l10 30M-62-70l-10 30"/>
     :say_stop => <Speaking words="STOP" arms="M-38-72l40-14m0 8v-20M-62-70l-22 16 16 12"/>
@@ -41,20 +47,26 @@ pub view Rescue(detail: Detail) {
 }
 
 pub view Sitting(arms: Str = "M-38-34l22 20") {
-  <Shape color={:yellow} d="M-74-6q2-42 24-42t24 42Z"/>
-  <Stroke color={:yellow} d={arms}/>
-  <Head y={-68}/>
+  <Thing name="Nell">
+    <Shape color={:yellow} d="M-74-6q2-42 24-42t24 42Z"/>
+    <Stroke color={:yellow} d={arms}/>
+    <Head y={-68}/>
+  </Thing>
 }
 
 view Standing(arms: Str) {
-  <Stroke color={:yellow} d="M-59-36v28M-41-36v28{arms}"/>
-  <Shape color={:yellow} d="M-74-36q4-48 24-48t24 48Z"/>
-  <Head y={-104}/>
+  <Thing name="Nell">
+    <Stroke color={:yellow} d="M-59-36v28M-41-36v28{arms}"/>
+    <Shape color={:yellow} d="M-74-36q4-48 24-48t24 48Z"/>
+    <Head y={-104}/>
+  </Thing>
 }
 
 view Speaking(words: Str, arms: Str) {
   <Standing arms={arms}/>
-  <Stroke color={:white} d="M8-148l-26 24 8-28q-22-8-22-24 0-32 90-32t90 32q0 32-140 28Z"/>
+  <Thing name="bubble">
+    <Stroke color={:white} d="M8-148l-26 24 8-28q-22-8-22-24 0-32 90-32t90 32q0 32-140 28Z"/>
+  </Thing>
   <Writing color={:white} x={58} y={-167} words={words} size={27}/>
 }
 
@@ -69,6 +81,8 @@ view Head(y: Int) {
 }
 
 view Lump() {
-  <Shape color={:pink} d="M-108-4q4-66 52-64 48 0 58 62Z"/>
-  <Stroke color={:pink} d="M-78-60q-8 26-6 54"/>
+  <Thing name="quilt">
+    <Shape color={:pink} d="M-108-4q4-66 52-64 48 0 58 62Z"/>
+    <Stroke color={:pink} d="M-78-60q-8 26-6 54"/>
+  </Thing>
 }
