@@ -31,7 +31,12 @@ She may suggest a detail that you told and dropped, even with "I thought of that
 - If you've told a detail, even once, she retells your line, though the idea may still be credited to her. If she has only suggested it, she tells no more than her suggestion had.
 - Her story's companion is in all of its parts.
 - What she then says that she took from it doesn't lean on a line that you never told, either.
-- This doesn't cover the chalk, which may show more than she says.
+
+**And it goes for her chalk,** on the last night, on the morning's wall and in "As she told it".
+
+- If you've told a detail, even once, she draws it as you did. If she has only suggested it, her drawing has no creature, object, event or saying that her suggestion didn't have.
+- Signs are her manner: a heart, which may have a face or a plaster, a crown, a shield, a tear, eyes, a bubble or a question mark. The flying bed, the house, and the sky's moon and little stars are in every story.
+- Your own chalk always goes by your line, on the wall and in the notebook, even when she stops it.
 
 **A saved game opens where it was,** with the same lines, answers, suggestions and credits.
 
@@ -100,7 +105,7 @@ All of this is in site/src, and it gives the story away.
 | calendar, days/ | What happens on each day of each trouble |
 | cast, script/ | The story's words, and Nell's |
 | play | The saved game |
-| pose, wall, picture/ | The bedroom and the chalk drawings |
+| pose, wall, picture/ | The bedroom and the chalk drawings. Her own are in picture/suggestions |
 | app, views/ | The words and the controls |
 | golden/ | Old saves, and what happened in them |
 

@@ -10,7 +10,7 @@ import ./wall
 claim never uses Storage.set except [play.make, play.begin]
 
 // This is on the wall until the player begins.
-const sample = wall.fresh([:fox, :sea, :dragon, :watching, :wave, :light_on])
+const sample = wall.yours([:fox, :sea, :dragon, :watching, :wave, :light_on])
 
 view Page() {
   <main class="bedroom dark">

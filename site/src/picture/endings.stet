@@ -3,10 +3,7 @@ import ../details { Detail }
 import ./chalk { Color, Shape, Solid, Stroke, Thing, Writing, circle, heart, star }
 
 pub view Ending(detail: Detail) {
-  <Thing name="house">
-    <Stroke color={:white} d="M-76-54V58H76V-54"/>
-    <Shape color={:pink} d="M-90-54L0-112l34 22v-20h20v33l36 23Z"/>
-  </Thing>
+  <House/>
   match detail {
     :just_two => {
       <Person x={-26} color={:yellow}/>
@@ -75,6 +72,13 @@ pub view Ending(detail: Detail) {
   }
 }
 
-view Person(x: Int, color: Color) {
+pub view House() {
+  <Thing name="house">
+    <Stroke color={:white} d="M-76-54V58H76V-54"/>
+    <Shape color={:pink} d="M-90-54L0-112l34 22v-20h20v33l36 23Z"/>
+  </Thing>
+}
+
+pub view Person(x: Int, color: Color) {
   <Shape color={color} d="M{x - 17} 46q2-30 17-30t17 30Z{circle(x, 3, 13)}"/>
 }

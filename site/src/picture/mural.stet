@@ -10,6 +10,7 @@ import ./endings { Ending }
 import ./places { Place }
 import ./reasons { Reason }
 import ./rescues { Rescue, Sitting }
+import ./suggestions { Suggested }
 
 // This gives the wall's lines their grain and their wobble. Nell's hand is shakier than yours.
 pub view ChalkFilter(is_by_nell: Bool) {
@@ -67,8 +68,8 @@ pub view Mural(marks: List<Mark>) {
 }
 
 // A small copy of a night's wall.
-pub view Thumbnail(details: List<Detail>) {
-  <svg class="thumbnail" viewBox="0 0 900 540"><Mural marks={wall.fresh(details)}/></svg>
+pub view Thumbnail(marks: List<Mark>) {
+  <svg class="thumbnail" viewBox="0 0 900 540"><Mural marks={marks}/></svg>
 }
 
 // The detail that has been drawn for this part tonight.
@@ -87,7 +88,10 @@ view Layer(marks: List<Mark>, part: Part, at: Str, drawing: view(Detail)) {
   mark = marks.first_where(it => it.detail.part == part) else return
 
   <g key="{mark.detail} {mark.finish}" class={mark.finish} data-detail={mark.detail} transform={at}>
-    drawing(mark.detail)
+    match mark.drawn_from {
+      :your_line => drawing(mark.detail)
+      :her_idea => <Suggested detail={mark.detail}>drawing(mark.detail)</Suggested>
+    }
   </g>
 }
 

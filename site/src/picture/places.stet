@@ -13,7 +13,8 @@ pub view Place(detail: Detail) {
   }
 }
 
-const rainbow: [Color; 5] = [:pink, :yellow, :green, :violet, :orange]
+pub const rainbow: [Color; 5] = [:pink, :yellow, :green, :violet, :orange]
+pub const sock = "M-13 0h26v40l18 12q8 14-6 18-8 0-34-18-4-4-4-12Z"
 
 view Sea() {
   <Shape
@@ -55,7 +56,7 @@ view Socks() {
   <Thing name="socks, and not one matches">
     for i in 0..8 {
       <g transform="translate({44 + i * 80} {if i % 4 is 1 | 2 { -80 } else { -86 }}) rotate({i * 7 % 5 * 6 - 12})">
-        <Shape color={rainbow[i % 5]} d="M-13 0h26v40l18 12q8 14-6 18-8 0-34-18-4-4-4-12Z"/>
+        <Shape color={rainbow[i % 5]} d={sock}/>
         <Stroke
           color={rainbow[(i + 2) % 5]}
           d={if i % 2 == 0 { "M-11 12h22m-22 13h22" } else { "M-3 14v1m8 12v1m-6 14v1m14 12v1" }}
@@ -69,7 +70,10 @@ view Jellies() {
   <Thing name="jelly mountains wobbling, with cherries">
     for i in 0..5 {
       <g transform="translate({66 + i * 131} 0) scale({if i % 2 == 0 { 1.0 } else { 0.8 }})">
-        <Shape color={rainbow[i]} d="M-62 0q0-44 18-46 0-42 22-38 22-14 44 0 22-4 22 38 18 2 18 46Z"/>
+        <Shape
+          color={rainbow[i]}
+          d="M-62 0q0-44 18-46 0-42 22-38 22-14 44 0 22-4 22 38 18 2 18 46Z"
+        />
         <Stroke
           color={rainbow[i]}
           d="M-18-70q-8 30-8 58M18-70q8 30 8 58M-58-72q-8 8-8 18M58-72q8 8 8 18"
@@ -87,7 +91,10 @@ view Umbrellas() {
       <g transform="translate({50 + i * 93} 0) rotate({i * 2 % 3 * 9 - 9})">
         height = 46 + i % 2 * 20
         <Stroke color={:green} d="M0 0v{-height}M0-10q4-16 18-16"/>
-        <Shape color={rainbow[i % 5]} d="M-42 {-height}a42 38 0 0 1 84 0{"q-14-12-28 0".repeat(3)}Z"/>
+        <Shape
+          color={rainbow[i % 5]}
+          d="M-42 {-height}a42 38 0 0 1 84 0{"q-14-12-28 0".repeat(3)}Z"
+        />
       </g>
     }
   </Thing>

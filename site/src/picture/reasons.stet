@@ -3,9 +3,7 @@ import ../details { Detail }
 import ./chalk { Shape, Solid, Stroke, Thing, Writing, circle, heart, oval, star }
 
 pub view Reason(detail: Detail) {
-  <Thing name="bubble">
-    <Stroke color={:white} d={oval(0, 0, 78, 60) + circle(-92, 38, 9) + circle(-116, 52, 5)}/>
-  </Thing>
+  <Bubble/>
   match detail {
     :wicked => {
       <Shape color={:violet} d={heart(0, 36, 44)}/>
@@ -60,4 +58,10 @@ pub view Reason(detail: Detail) {
       </Thing>
     }
   }
+}
+
+pub view Bubble() {
+  <Thing name="bubble">
+    <Stroke color={:white} d={oval(0, 0, 78, 60) + circle(-92, 38, 9) + circle(-116, 52, 5)}/>
+  </Thing>
 }

@@ -13,10 +13,7 @@ pub view Rescue(detail: Detail) {
       <Thing name="eyes">
         <Solid color={:white} d={oval(-44, -30, 5, 7) + oval(-28, -30, 5, 7)}/>
       </Thing>
-      <Thing name="torch">
-        <Shape color={:yellow} d="M-24-80l24-98q52-2 76 40l-90 66Z"/>
-        <Solid color={:blue} d="M-42-60l14-22 16 12-18 18Z"/>
-      </Thing>
+      <Thing name="torch"><Torch/></Thing>
     }
     :pillow => {
       <Sitting/>
@@ -30,10 +27,7 @@ pub view Rescue(detail: Detail) {
       <Writing color={:blue} x={0} y={-134} words="whoosh"/>
     }
     :wave => {
-      <Sitting arms="M-38-36q26-8 30-52"/>
-      <Thing name="wave">
-        <Stroke color={:yellow} d="M-24-104q-6-8-2-16M6-100q8-6 6-16M-8-106v-14"/>
-      </Thing>
+      <Waving/>
       <Writing color={:yellow} x={-6} y={-134} words="hi" size={22}/>
     }
     :hold_hands => {
@@ -54,6 +48,13 @@ pub view Sitting(arms: Str = "M-38-34l22 20") {
   </Thing>
 }
 
+pub view Waving() {
+  <Sitting arms="M-38-36q26-8 30-52"/>
+  <Thing name="wave">
+    <Stroke color={:yellow} d="M-24-104q-6-8-2-16M6-100q8-6 6-16M-8-106v-14"/>
+  </Thing>
+}
+
 view Standing(arms: Str) {
   <Thing name="Nell">
     <Stroke color={:yellow} d="M-59-36v28M-41-36v28{arms}"/>
@@ -70,7 +71,7 @@ view Speaking(words: Str, arms: Str) {
   <Writing color={:white} x={58} y={-167} words={words} size={27}/>
 }
 
-view Head(y: Int) {
+pub view Head(y: Int) {
   <Solid
     color={:brown}
     d="M-67 {y - 13}q-24-12-27 18 18 2 27-18ZM-33 {y - 13}q24-12 27 18-18 2-27-18Z"
@@ -78,6 +79,11 @@ view Head(y: Int) {
   <Shape color={:orange} d={circle(-50, y, 21)}/>
   <Solid color={:brown} d="M-71 {y - 3}a21 20 0 0 1 42 0q-14-2-21-12-7 10-21 12Z"/>
   <Stroke color={:white} d="M-56 {y}v1M-42 {y}v1M-54 {y + 9}q5 5 10 0"/>
+}
+
+pub view Torch() {
+  <Shape color={:yellow} d="M-24-80l24-98q52-2 76 40l-90 66Z"/>
+  <Solid color={:blue} d="M-42-60l14-22 16 12-18 18Z"/>
 }
 
 view Lump() {

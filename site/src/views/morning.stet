@@ -6,6 +6,7 @@ import ../retelling
 import ../script/lessons
 import ../script/morning as script
 import ../cast { Cast }
+import ../wall
 
 pub view Morning(game: Game) {
   trouble = game.tale.trouble
@@ -18,11 +19,11 @@ pub view Morning(game: Game) {
   <p class="line">{taught.map(detail => Text(script.sentence(detail, trouble))).join(" ")}</p>
   <div class="then-and-now">
     <figure>
-      <Thumbnail details={game.tale.beats_of(1).map(beat => beat.line.detail)}/>
+      <Thumbnail marks={wall.yours(game.tale.beats_of(1).map(beat => beat.line.detail))}/>
       <figcaption>"As you first told it"</figcaption>
     </figure>
     <figure>
-      <Thumbnail details={details}/>
+      <Thumbnail marks={wall.hers(game.tale)}/>
       <figcaption>"As she told it"</figcaption>
     </figure>
   </div>

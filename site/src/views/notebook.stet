@@ -8,6 +8,7 @@ import ../game { Game }
 import ../picture/mural { Thumbnail }
 import ../play
 import ../script/nell
+import ../wall
 import ./speech { Aside, Nell }
 
 table Section | title: Str {
@@ -86,7 +87,7 @@ view Tellings(game: Game) {
     beats = game.tale.beats_of(night)
     <article>
       <NightTitle night={night}/>
-      <Thumbnail details={beats.map(beat => beat.line.detail)}/>
+      <Thumbnail marks={wall.yours(beats.map(beat => beat.line.detail))}/>
       for i, beat in beats key i {
         <p class="line" class.changed={beat.reply is :accepts(_)}>{beat.line.words}</p>
       }
