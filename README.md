@@ -67,13 +67,14 @@ These hold for every way of playing, and for any list of moves in a save.
 - Loading a save gives the game that its moves make, one after another, so all that was said at an earlier point still stands.
 - A move is added to a save just if it's open and the save is the one that the player was looking at. Nothing writes the save but making a move and beginning a new game.
 
-**Her ideas and her story** (tale.stet, game.stet, retelling.stet)
+**Her ideas and her story** (tale.stet, game.stet, retelling.stet, wall.stet)
 
 - She has at most one idea a night. It's her own place or touches her trouble, it's one that she hasn't had before, and the script has words for it.
 - She doesn't tell her story until you've had all thirteen nights. By then, for each of her ideas, the game has stopped at lights out with that as the idea to show.
 - Her story has all six parts, and each is a detail that you told or she suggested, on the night that's given as its source. For one of yours, that's the first night you told it.
 - A detail is credited as her own idea just if you hadn't told it by that night, and never to a night after she had suggested it.
 - Each part is a told version with the most hearts, or else a bolder idea of hers, and she has suggested none that's bolder still.
+- Each detail of her story is marked to be drawn from your line just if you've told it, and otherwise from a suggestion that she made. On your nights, the wall is always marked to be drawn from your lines. What's in the drawings is only tested.
 
 ### Where the proofs stop
 
@@ -89,10 +90,11 @@ These hold for every way of playing, and for any list of moves in a save.
 - Which bolder details are on offer, when she makes a suggestion and which it is, and how she breaks a tie for her story. The model covers these too.
 - That she quotes the first night on which you used those words.
 - That her words come from what was said. her_telling.tests checks each word of every line that she can tell, for a detail that you told and for one that she only suggested. hearing.tests lists the asides, small words and rewordings that it allows her. lessons.tests checks that what she took from an idea borrows no words from your line for it. That it leans on no other line was only checked by reading.
+- That her chalk comes from what was said. The drawings for her suggestions name the things in them. mural.tests puts all 21 in her story untold, and checks those names and any writing against her suggestion, wherever her story is drawn. It also checks that she draws as you did once you've told it, for her three places, the nine braver details and the mended star.
 - That every trouble can be fully answered, from any first reason, rescue and ending.
 - What the page shows. saves.tests sees each of her 21 suggestions on the screen at lights out. playthrough.tests plays whole games, and checks each quotation against the lines that were on the screen on the night she names, and her story and its words against the wall, your lines and her suggestions. play.tests tries each way of beginning a game while another tab plays. Other page tests cover the drawings, the notebook, the ending, reloads, two tabs, a tab that has fallen behind, double clicks and a small phone.
 
-Whether she puts those words together to mean the same as you did, and whether the drawings look right, were only checked by eye.
+Whether she puts those words together to mean the same as you did, and whether the drawings look right and show what their names say, were only checked by eye.
 
 ## Where things are
 

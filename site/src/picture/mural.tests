@@ -1,15 +1,16 @@
 import test_tabs { BrowserTab, css }
 
-import ../browsing { fortnight, open_game, press }
+import ../browsing { choose, fortnight, last_said, on_the_wall, open_game, press }
 import ../details { Trouble }
 import ../game { Game, Move, Save }
 import ../hearing { unheard_words }
+import ../ideas
 import ../retelling
 import ../script/nell
 
 with test_tabs
 
-const her_wall = ".room"
+const the_wall = ".room"
 const as_she_told_it = ".then-and-now figure:last-child"
 
 // What a detail's drawing shows in that picture, and then what's written in it.
@@ -28,11 +29,11 @@ fn chalked(tab: BrowserTab, picture: Str, detail: Detail) -> List<Text> {
 // Looks at her story on the last night, on the morning's wall and in "As she told it".
 fn in_her_pictures(trouble: Trouble, moves: List<Move>, look: fn(BrowserTab, Str)) {
   tab = open_game(trouble, moves + List.filled(6, Move.go_on))
-  look(tab, her_wall)
+  look(tab, the_wall)
   press(tab, "Say nothing, and wait")
-  look(tab, her_wall)
+  look(tab, the_wall)
   press(tab, "Tuck her in")
-  look(tab, her_wall)
+  look(tab, the_wall)
   look(tab, as_she_told_it)
 }
 
@@ -76,8 +77,70 @@ test "for an idea that you never told, she chalks only her suggestion and her si
   expect unsaid == Set()
 }
 
-test "she doesn't chalk a star for a lost something that you never told" {
-  tab = open_game(:guilty, fortnight(:guilty, []) + List.filled(6, Move.go_on))
-  expect tab.count(css("[data-detail=searching]")) == 1
-  expect tab.count(css("[data-detail=searching] [d='{star(-16, 2, 36)}']")) == 0
+test "once you've told an idea of hers, she chalks what you did" {
+  set_time_limit(3m)
+  trouble = each(Trouble.all)
+  place = ideas.her_place(trouble)
+  braver = Detail.all.filter(it => it.theme == trouble and it.boldness == 1)
+  told: List<(Int, Detail)> = [(5, place), (6, braver[0]), (10, braver[1]), (13, braver[2])]
+  moves = fortnight(trouble, told, stopped: braver.map(it => (4, it)))
+  details = told.map(it => it.1)
+
+  notebook = open_game(trouble, moves)
+  for label in ["Notebook", "Tellings"] { notebook.click(label) }
+  yours = details.map(it => chalked(notebook, ".notebook article:first-child", it))
+  notebook.close()
+  in_her_pictures(trouble, moves, (tab, picture) => {
+    expect details.map(it => chalked(tab, picture, it)) == yours
+  })
+}
+
+test "with no changes she chalks no star, but does chalk the torch that she suggested" {
+  in_her_pictures(:guilty, fortnight(:guilty, []), (tab, picture) => {
+    expect chalked(tab, picture, :searching) == ["bubble", "eyes looking", "?"]
+    expect not has_your_star(tab, picture)
+    expect chalked(tab, picture, :peek) == ["Nell", "torch"]
+  })
+}
+
+fn has_your_star(tab: BrowserTab, picture: Str) -> Bool {
+  tab.count(css("{picture} [data-detail=searching] [d='{star(-16, 2, 36)}']")) > 0
+}
+
+test "she chalks your star if you told it once, and then dropped it" {
+  moves = fortnight(:guilty, [(2, :searching), (3, :wicked)])
+  in_her_pictures(:guilty, moves, (tab, picture) => { expect has_your_star(tab, picture) })
+  last_night = open_game(:guilty, moves + List.filled(4, Move.go_on))
+  expect last_said(last_night) == "And it was looking and looking for its star."
+}
+
+const mended_star: List<Text> = ["house", "star", "mended cracks", "shine"]
+
+test "the stars that she stopped are in your chalk, and not in hers" {
+  moves = fortnight(:guilty, [(2, :searching), (6, :letter)], stopped: [(8, :sad), (8, :mend)])
+  eighth = open_game(:guilty, moves[..7 * 8])
+  choose(eighth, ["Fox", "Over the sea", "The Dragon", "It's sad, not angry"])
+  expect on_the_wall(eighth, "refused") == ["sad"]
+  expect chalked(eighth, the_wall, :sad) == ["bubble", "broken star"]
+  press(eighth, "Rub it out, and tell it her way")
+  choose(eighth, ["She hides", "They go back to help"])
+  expect on_the_wall(eighth, "refused") == ["mend"]
+  expect chalked(eighth, the_wall, :mend) == mended_star
+  eighth.close()
+
+  in_her_pictures(:guilty, moves, (tab, picture) => {
+    expect chalked(tab, picture, :sad) == ["bubble", "heart", "tears"]
+    expect chalked(tab, picture, :mend) == ["house", "mended heart", "us"]
+  })
+
+  sources = open_game(:guilty, moves + List.filled(6, Move.go_on)).texts(css(".source"))
+  expect sources[3] == "Her own idea, from the second Tuesday"
+  expect sources[5] == "Her own idea, from the second Wednesday"
+}
+
+test "she chalks the mended star if she stopped it, but let you tell it later" {
+  moves = fortnight(:guilty, [(6, :letter), (9, :mend), (10, :letter)], stopped: [(8, :mend)])
+  in_her_pictures(:guilty, moves, (tab, picture) => {
+    expect chalked(tab, picture, :mend) == mended_star
+  })
 }
