@@ -23,9 +23,11 @@ fn about_to_begin(way: WayToBegin) -> (BrowserTab, Text) {
   }
 }
 
-fn saved_in(tab: BrowserTab) -> Save? {
-  json.decode<Bookmark>(tab.stored(:local, "bookmark") else panic("nothing is saved")).save
+fn stored_text(tab: BrowserTab) -> Text {
+  tab.stored(:local, "bookmark") else panic("nothing is saved")
 }
+
+fn saved_in(tab: BrowserTab) -> Save? { json.decode<Bookmark>(stored_text(tab)).save }
 
 test "every way of beginning replaces the game that the player meant to forget" {
   way = each(WayToBegin.all)
@@ -50,4 +52,22 @@ test "no way of beginning forgets what another tab played after the player was a
   if way == :notebook or not is_heard { press(tab, button) }
   expect saved_in(tab) == theirs and not tab.is_visible(button)
   expect tab.is_visible("night 3 of 14")
+}
+
+const lost_notice = "Your saved game couldn't be read, so this will be a new one."
+
+test "the welcome says that a save couldn't be read, on every visit until a game is begun" {
+  tab = open_game(:guilty, nights(3))
+  half = stored_text(tab).first_bytes(stored_text(tab).size / 2)
+  tab.store(:local, "bookmark", half)
+  for _ in 0..2 {
+    tab.reload()
+    expect tab.is_visible(lost_notice) and stored_text(tab) == half
+  }
+
+  press(tab, "Go upstairs")
+  for _ in 0..2 {
+    expect tab.is_visible("night 1 of 14") and not tab.is_visible(lost_notice)
+    tab.reload()
+  }
 }
