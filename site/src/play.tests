@@ -71,3 +71,41 @@ test "the welcome says that a save couldn't be read, on every visit until a game
     tab.reload()
   }
 }
+
+test "wherever a save is cut off or garbled, the welcome says so and leaves its text alone" {
+  set_time_limit(3m)
+  tab = open_game(:guilty, [:tell(:fox)])
+  whole = stored_text(tab)
+  var unmentioned = List<Text>()
+  for at in 0..whole.size {
+    for damaged in [Text(whole[..at]), "{whole[..at]}#{whole[at + 1..]}"] {
+      tab.store(:local, "bookmark", damaged)
+      tab.reload()
+      if not tab.is_visible(lost_notice) { unmentioned.push(damaged) }
+      expect stored_text(tab) == damaged
+    }
+  }
+
+  expect unmentioned == []
+}
+
+test "someone who has no save is never told that it couldn't be read" {
+  tab = open_tab("/")
+  expect not tab.is_visible(lost_notice)
+  press(tab, "Go upstairs")
+
+  // A click after the storage was cleared stores a bookmark with no game in it.
+  tab.store(:local, "bookmark", none, is_heard: false)
+  press(tab, "Fox")
+  for _ in 0..2 {
+    expect tab.is_visible("Go upstairs") and not tab.is_visible(lost_notice)
+    tab.reload()
+  }
+}
+
+test "a save with a name too many still opens" {
+  tab = open_game(:guilty, nights(3))
+  tab.store(:local, "bookmark", stored_text(tab).replace(`"moves"`, `"note":1,"moves"`))
+  tab.reload()
+  expect tab.is_visible("night 4 of 14")
+}
