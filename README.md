@@ -42,6 +42,7 @@ She may suggest a detail that you told and dropped, even with "I thought of that
 
 - A save needs no version yet. Whoever first changes a number, a day or a line must keep the past of games under way.
 - Two tabs that save in the same instant may lose one move.
+- If a save can't be read, the welcome says, "Your saved game couldn't be read, so this will be a new one." It says so on every visit until you begin a game, and never to someone with no save. The damaged text is left alone until then, when it's moved to the storage key `bookmark.unread`.
 
 ## What's proved
 
@@ -82,7 +83,7 @@ These hold for every way of playing, and for any list of moves in a save.
 - **At the script and the calendar.** The claims read the same tables of lines, details and days as the code does, and fill in blanks with the same function. What's in those tables, and that the right name goes in each blank, is only tested.
 - **At one version of the page.** A save holds moves and not their results, so no proof says that a later version replays it alike. Changing a number in the strain, the room or the hearts breaks a claim, and the tests below hold the rest.
 - **At the browser's storage.** A save that's edited by hand is replayed by the rules, but nobody need have seen its moves. Nothing locks it against another tab. A browser that's killed can lose its last minute of moves.
-- **At calls that return.** Nothing proves that the page never panics. Some indexes, ranges and sums are checked at run time, mostly in the drawings and the views. So are that a night has had at most six changes, and that her story is only asked for after a whole night. A save's shape is checked when it's read, and one that can't be read leads to the welcome.
+- **At calls that return.** Nothing proves that the page never panics. Some indexes, ranges and sums are checked at run time, mostly in the drawings and the views. So are that a night has had at most six changes, and that her story is only asked for after a whole night. A save's shape is checked when it's read.
 
 ## What's only tested
 
@@ -91,6 +92,7 @@ These hold for every way of playing, and for any list of moves in a save.
 - That she quotes the first night on which you used those words.
 - That her words come from what was said. her_telling.tests checks each word of every line that she can tell, for a detail that you told and for one that she only suggested. hearing.tests lists the asides, small words and rewordings that it allows her. lessons.tests checks that what she took from an idea borrows no words from your line for it. That it leans on no other line was only checked by reading.
 - That her chalk comes from what was said. The drawings for her suggestions name the things in them. mural.tests puts all 21 in her story untold, and checks those names and any writing against her suggestion, wherever her story is drawn. It also checks that she draws as you did once you've told it, for her three places, the nine braver details and the mended star.
+- That the welcome says when a save can't be read. play.tests cuts one off, and garbles it, at each of its characters.
 - That every trouble can be fully answered, from any first reason, rescue and ending.
 - What the page shows. saves.tests sees each of her 21 suggestions on the screen at lights out. playthrough.tests plays whole games, and checks each quotation against the lines that were on the screen on the night she names, and her story and its words against the wall, your lines and her suggestions. play.tests tries each way of beginning a game while another tab plays. Other page tests cover the drawings, the notebook, the ending, reloads, two tabs, a tab that has fallen behind, double clicks and a small phone.
 

@@ -65,6 +65,7 @@ button.primary:hover { background: #ffd592; }
 .welcome { justify-content: safe center; gap: 1.1rem; font: 1.2rem/1.5 var(--font-story); }
 .welcome h1 { margin-bottom: 0.5rem; font-size: clamp(2.2rem, 4.4vw, 3.6rem); font-weight: 400; line-height: 1.02; }
 .welcome h1 em { display: block; color: var(--lamp); }
+.lost-save { color: var(--rose); font: italic 1.05rem/1.4 var(--font-story); text-align: center; }
 
 .today { padding: 0.85rem 1rem; border-radius: 0.75rem; background: var(--raised); font: 1.05rem/1.45 var(--font-story); }
 .today h3 { display: flex; align-items: center; gap: 0.45rem; margin-bottom: 0.35rem; color: var(--hush); font: 600 0.85rem var(--font-sans); }

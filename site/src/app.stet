@@ -36,6 +36,11 @@ view Welcome() {
     <p>"You have two weeks. Listen to what slips out, and change it a little at a time."</p>
   </div>
   <footer>
+    if play.is_save_lost {
+      <p class="lost-save" role="alert">
+        "Your saved game couldn't be read, so this will be a new one."
+      </p>
+    }
     <button class="primary" autofocus on.click={play.begin(none)}>"Go upstairs"</button>
   </footer>
 }

@@ -8,7 +8,16 @@ import ./game { Game, Move, Save }
 data Bookmark { save: Save? = none }
 Bookmark is Json
 
-live bookmark = storage.slot("bookmark", Bookmark {})
+// A name that's garbled gets skipped, so a damaged save could pass for one with nothing in it.
+fn read_bookmark(text: Str) -> Bookmark? {
+  found = try json.try_decode<Bookmark>(text)
+  if found.save is some(save) and not save.moves.is_empty() { return found }
+  json.decode_strict<Bookmark>(text) catch _ { none }
+}
+
+live bookmark = storage.slot("bookmark", Bookmark {}, from_text: read_bookmark)
+
+pub live is_save_lost = @bookmark.is_unreadable
 
 // These are none until the player begins.
 pub live saved = @bookmark.value.save
