@@ -90,7 +90,8 @@ These hold for every way of playing, and for any list of moves in a save.
 - That saved games keep their past. saves.tests replays a whole old save for each trouble, with accepted and stopped changes, and compares its words, quotations, suggestions and last story with what's recorded in golden/. Between them they have every line and every suggestion. model.tests has its own copy of every number and every day, and plays random games against the real rules. **If a change fails either one, it would rewrite games that are under way,** so keep the old rules for those saves, and don't just update the test.
 - Which bolder details are on offer, when she makes a suggestion and which it is, and how she breaks a tie for her story. The model covers these too.
 - That she quotes the first night on which you used those words.
-- That her words come from what was said. her_telling.tests checks each word of every line that she can tell, for a detail that you told and for one that she only suggested. hearing.tests lists the asides, small words and rewordings that it allows her. lessons.tests checks that what she took from an idea borrows no words from your line for it. That it leans on no other line was only checked by reading.
+- That her words come from what was said. her_telling.tests checks each word of every line that she can tell, for a detail that you told and for one that she only suggested. hearing.tests lists the asides, small words and rewordings that it allows her.
+- That what she took from the story leans on no untold line. lessons.tests holds each lesson and confession against all 39 lines. Unless she's sure to have heard it, it may share no telling word with one, whatever its ending, and no three words in a row. The test lists the phrases that do so by chance and stand alone, such as "Mr Bell isn't hunting for me". It can't see a borrowing that's put in wholly different words.
 - That her chalk comes from what was said. The drawings for her suggestions name the things in them. mural.tests puts all 21 in her story untold, and checks those names and any writing against her suggestion, wherever her story is drawn. It also checks that she draws as you did once you've told it, for her three places, the nine braver details and the mended star.
 - That the welcome says when a save can't be read. play.tests cuts one off, and garbles it, at each of its characters.
 - That every trouble can be fully answered, from any first reason, rescue and ending.

@@ -7,7 +7,7 @@ const asides: List<Text> = [
 ]
 
 // These only hold a sentence together.
-const small_words = Set.of(words_of("""
+pub const small_words = Set.of(words_of("""
   a the and but so then because even really just only all
   i me my we us you it its they them there
   is was were had been did didn't wasn't hadn't not can can't

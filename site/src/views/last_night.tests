@@ -219,3 +219,10 @@ test "she doesn't count the words of a question that nobody asked" {
   expect lesson
     == "Nell: You can just ask. Can I play with you two? It's only six words. I counted."
 }
+
+test "what she took from peeking out has nothing from owning up" {
+  tab = open_game(:guilty, fortnight(:guilty, []) + List.filled(7, Move.go_on))
+  expect tab.texts(css(".taken-from"))[1] == "She peeks out"
+  expect tab.texts(css(".nell"))[2]
+    == "Nell: I could look at Mr Bell when he does the register. I've been looking at his shoes."
+}
