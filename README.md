@@ -6,7 +6,7 @@ Something is wrong at school, and Nell, who is six, won't say what. For thirteen
     stet test           # needs Node 22.15 or later, and Chromium
     stet release        # writes the site to site/dist
 
-Each night, pick one way to tell each of the story's six parts. The notebook has her remarks, every past telling and some advice. The game is saved in the browser after each move. If another tab has played on, a click in a tab that's behind only brings it up to date. So does saying yes to a "Start over?" that was asked before then. There are three different troubles, and what helps with one is the wrong lesson for another.
+Each night, pick one way to tell each of the story's six parts. At lights out you may ask her one thing. The notebook has her remarks, your questions, who's who, every past telling and some advice. The game is saved in the browser after each move. If another tab has played on, a click in a tab that's behind only brings it up to date. So does saying yes to a "Start over?" that was asked before then. There are three different troubles, and what helps with one is the wrong lesson for another.
 
 It's written in Stet, whose pages are experimental. It has only been tried in Chromium.
 
@@ -21,6 +21,34 @@ It's written in Stet, whose pages are experimental. It has only been tried in Ch
 - A small change is one step bolder or safer about the same trouble, or just as bold about another. A new companion, place or danger is always small.
 - A detail gains a heart on each night that it's told, and loses one on each night that it's left out. Telling it brings a companion straight up to 3, a danger to 2, and an idea of hers that she has just accepted to 3. The limit is 2 for a place, 3 for a reason or an ending, and 4 for the rest.
 - Having to defend a detail adds one more heart. That heart lasts, unless it's over the part's limit, when she has it only for a night.
+- The choices show the day's mood, and whether she's curious about that part or clinging to it.
+
+**She suggests things unasked,** at lights out, after her whisper. She has at most one new idea a night, asked or not, and each is shown at lights out before it can reach her story.
+
+In each of the reason, the rescue and the ending, her trouble has a *first step* and a *boldest* detail. The three boldest are the things that she needs.
+
+She suggests nothing after a hard day. If she has corrected you twice that night, she turns to the wall, and doesn't whisper either. Otherwise she suggests the first of these that she hasn't suggested before, passing over any that tonight's story has, and any part in which it has her trouble's boldest:
+
+1. From night 3, a place of her own.
+2. A first step or a boldest detail of her trouble that she stopped on an earlier night, the earliest first.
+3. On nights 6 and 10, her trouble's first step for the reason, the rescue or the ending, in that order.
+
+**You may ask her one question at lights out,** on nights 1 to 12, after her whisper and any suggestion. You can't if she has turned to the wall, or on the night after a wrong guess, though she then whispers and suggests as usual. The page says why a question is closed. Asking changes no hearts and no room.
+
+*A guess* asks whether the companion, or the danger, is a bit like Callum, Marnie, Mr Bell, Priya, Sam or Theo. Each has the same few words in every game. She says yes just if it's right.
+
+- If it's right, she half admits it. That character is then known, even if Fox becomes Bear, and can't be guessed again.
+- If it's wrong, she says no, with no hint of who it is. That name is crossed out for that character alone.
+
+*Her opinion* is about the reason, which needs the danger known, the rescue, which needs the companion, or the ending, which needs both. It's closed after a hard day, or if she has made a suggestion tonight. She goes by tonight's told version:
+
+- If it's her trouble's boldest, she says that it's right as it is.
+- If it's the first step, it was also last night's, and it's night 7 or later, she wishes for the boldest. Any other time that it's the first step, she wants to hear it again.
+- Otherwise she wishes for the first step.
+
+If she has already suggested her wish, she reminds you, naming that night, and nothing changes. Otherwise she suggests it aloud, in its usual words, and it's her idea like any other.
+
+**The notebook shows only questions that you asked and answers that she gave,** each under its night, as worded then. Its "Who's who" shows what's known and what's crossed out.
 
 **Her final telling uses only details from your tellings, or ones that she has suggested aloud.** For each part she takes the told version with the most hearts, unless she has suggested a bolder one. The page says where each came from. It's her own idea only if she suggested it before you told it.
 
@@ -38,7 +66,9 @@ She may suggest a detail that you told and dropped, even with "I thought of that
 - Signs are her manner: a heart, which may have a face or a plaster, a crown, a shield, a tear, eyes, a bubble or a question mark. The flying bed, the house, and the sky's moon and little stars are in every story.
 - Your own chalk always goes by your line, on the wall and in the notebook, even when she stops it.
 
-**A saved game opens where it was,** with the same lines, answers, suggestions and credits.
+**The morning says what you found, and what she needed.** For each character, it gives the night on which you worked it out, or says that you never did. It names the three things that she needed, and says whether her story had each, had its first step, or had neither. Each of those has its own sentence at the gate, but only the thing itself adds to the count and the title.
+
+**A saved game opens where it was,** with the same lines, answers, suggestions, questions and credits. A game with no questions goes just as it did before you could ask any.
 
 - A save needs no version yet. Whoever first changes a number, a day or a line must keep the past of games under way.
 - Two tabs that save in the same instant may lose one move.
