@@ -17,7 +17,7 @@ pub table confession(trouble: Trouble) -> Str {
   :guilty    => "It was me that broke Mr Bell's snow globe. Sam got in trouble, and I let him."
 }
 
-pub const keeping_it_in = "It's only a story. It isn't about anybody. But I did think some things."
+pub const keeping_it_in = "It's only a story. But I did think some things."
 
 // The same detail can help with one trouble, and be just the wrong lesson for another.
 pub fn lesson(detail: Detail, trouble: Trouble, was_told: Bool) -> Text {

@@ -46,7 +46,7 @@ test "the same rescue teaches the wrong lesson to a child with a different troub
   ]))
   hear_her_story(tab)
   press(tab, "Say nothing, and wait")
-  expect tab.texts(css(".nell"))[0].contains("It isn't about anybody")
+  expect tab.texts(css(".nell"))[0] == "Nell: It's only a story. But I did think some things."
   expect tab.texts(css(".nell"))[2] == "Nell: I'm going to tell Marnie to STOP playing with Priya."
 }
 
