@@ -1,18 +1,20 @@
 // How the story ends, seen through the wall of a house.
 import ../details { Detail }
 import ./chalk { Color, Shape, Solid, Stroke, Thing, Writing, circle, heart, star }
+import ./rescues { Hair }
 
 pub view Ending(detail: Detail) {
   <House/>
   match detail {
     :just_two => {
-      <Person x={-26} color={:yellow}/>
+      <SmallNell x={-26}/>
       <Person x={26} color={:orange}/>
       <Solid color={:pink} d={heart(0, -16, 16)}/>
     }
     :dream => {
       <Shape color={:blue} d="M-52 44V8m0 14h104v22m0-8H-52"/>
       <Shape color={:orange} d={circle(-32, 9, 11)}/>
+      <Hair x={-32} y={9} radius={11}/>
       <Writing color={:white} x={16} y={-2} words="z z Z"/>
     }
     :lock_door => {
@@ -46,7 +48,7 @@ pub view Ending(detail: Detail) {
     :make_room => {
       <Thing name="three of them">
         <Person x={-44} color={:orange}/>
-        <Person x={0} color={:yellow}/>
+        <SmallNell x={0}/>
         <Person x={44} color={:green}/>
       </Thing>
       <Thing name="hearts">
@@ -65,7 +67,7 @@ pub view Ending(detail: Detail) {
     else => {
       <Thing name="Nell with a grown-up">
         <Shape color={:blue} d="M8 46q2-56 26-56t26 56Z{circle(34, -24, 15)}"/>
-        <Person x={-36} color={:yellow}/>
+        <SmallNell x={-36}/>
         <Stroke color={:white} d="M-16-10q6 6 2 14M-6-20q12 12 4 28M18 14Q0 32-22 30"/>
       </Thing>
     }
@@ -81,4 +83,9 @@ pub view House() {
 
 pub view Person(x: Int, color: Color) {
   <Shape color={color} d="M{x - 17} 46q2-30 17-30t17 30Z{circle(x, 3, 13)}"/>
+}
+
+pub view SmallNell(x: Int) {
+  <Person x={x} color={:yellow}/>
+  <Hair x={x} y={3} radius={13}/>
 }

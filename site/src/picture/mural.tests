@@ -144,3 +144,11 @@ test "she chalks the mended star if she stopped it, but let you tell it later" {
     expect chalked(tab, picture, :mend) == mended_star
   })
 }
+
+test "the chalk Nell has her buns, on the bed and at home" {
+  tab = open_game(:guilty, [])
+  expect tab.count(css(".mural .buns")) == 1
+  choose(tab, ["Fox", "Over the sea", "The Dragon", "It's just wicked", "They fly away"])
+  choose(tab, [each("Just the two of them", "It was all a dream")])
+  expect tab.count(css(".mural .buns")) == 2
+}

@@ -72,13 +72,18 @@ view Speaking(words: Str, arms: Str) {
 }
 
 pub view Head(y: Int) {
-  <Solid
-    color={:brown}
-    d="M-67 {y - 13}q-24-12-27 18 18 2 27-18ZM-33 {y - 13}q24-12 27 18-18 2-27-18Z"
-  />
   <Shape color={:orange} d={circle(-50, y, 21)}/>
-  <Solid color={:brown} d="M-71 {y - 3}a21 20 0 0 1 42 0q-14-2-21-12-7 10-21 12Z"/>
+  <Hair x={-50} y={y} radius={21}/>
   <Stroke color={:white} d="M-56 {y}v1M-42 {y}v1M-54 {y + 9}q5 5 10 0"/>
+}
+
+// The real Nell's two buns, fringe and bobbles, for a head of this radius.
+pub view Hair(x: Int, y: Int, radius: Int) {
+  <g class="buns" transform="translate({x} {y}) scale({(F64(radius) / 21.0).to_fixed(2)})">
+    <Solid color={:brown} d={circle(-24, -19, 11) + circle(24, -19, 11)}/>
+    <Solid color={:brown} d="M-21-3a21 20 0 0 1 42 0q-14-2-21-12-7 10-21 12Z"/>
+    <Stroke color={:pink} d="M-22-9l9-11M22-9l-9-11"/>
+  </g>
 }
 
 pub view Torch() {

@@ -2,7 +2,7 @@
 // signs such as a heart.
 import ../details { Detail }
 import ./chalk { Color, Shape, Solid, Stroke, Thing, Writing, circle, heart, oval }
-import ./endings { House, Person }
+import ./endings { House, Person, SmallNell }
 import ./places { rainbow, sock }
 import ./reasons { Bubble }
 import ./rescues { Head, Torch, Waving }
@@ -133,7 +133,7 @@ view Mended() {
     </g>
   </Thing>
   <Thing name="us">
-    <Person x={-52} color={:yellow}/>
+    <SmallNell x={-52}/>
     <Stroke color={:yellow} d="M-38 30l22-14"/>
     <Person x={52} color={:orange}/>
     <Stroke color={:orange} d="M38 30L16 16"/>
