@@ -69,8 +69,8 @@ button.primary:hover { background: #ffd592; }
 
 .today { padding: 0.85rem 1rem; border-radius: 0.75rem; background: var(--raised); font: 1.05rem/1.45 var(--font-story); }
 .today h3 { display: flex; align-items: center; gap: 0.45rem; margin-bottom: 0.35rem; color: var(--hush); font: 600 0.85rem var(--font-sans); }
-.today.good h3 { color: var(--lamp); }
-.today.hard h3 { color: #9cc4ff; }
+.today.good h3, .outlook.good { color: var(--lamp); }
+.today.hard h3, .outlook.hard { color: #9cc4ff; }
 
 .tip { display: flex; gap: 0.5rem; color: var(--hush); font-size: 0.85rem; line-height: 1.4; }
 .tip svg { flex: none; margin-top: 0.15em; color: var(--lamp); }
@@ -121,6 +121,10 @@ button.primary:hover { background: #ffd592; }
 
 .question { display: flex; justify-content: space-between; align-items: center; gap: 1rem; }
 .question h3 { color: var(--lamp); font-size: 1.2rem; font-style: italic; font-weight: 400; }
+
+.outlook { display: flex; flex-wrap: wrap; align-items: center; gap: 0 0.35rem; color: var(--hush); font-size: 0.8rem; line-height: 1.2; }
+.outlook .curious { margin-left: auto; color: var(--mint); }
+.outlook .clinging { margin-left: auto; color: var(--rose); }
 
 .choices { display: grid; grid-template-columns: repeat(3, minmax(0, 1fr)); gap: 0.45rem; }
 

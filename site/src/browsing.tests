@@ -77,3 +77,11 @@ pub fn on_the_wall(tab: BrowserTab, finish: Str) -> List<Text> {
   names = Detail.all.map(it => Text(it.name))
   names.filter(name => tab.count(css(".room .{finish}[data-detail={name}] path")) > 0)
 }
+
+// Whether all of it is within `frame`, and on a phone's screen that's 360 by 640.
+pub fn is_in_view(tab: BrowserTab, selector: Str, frame: Str = "body") -> Bool {
+  (box, around) = (tab.bounding_box(css(selector)), tab.bounding_box(css(frame)))
+  box.x >= 0.0 and box.x + box.width <= 360.0
+    and box.y >= max(around.y, 0.0)
+    and box.y + box.height <= min(around.y + around.height, 640.0)
+}

@@ -1,11 +1,15 @@
 // The ways in which you could tell the next part.
+import icons { Icon }
+
 import ../beats { attachment }
-import ../details { Detail }
+import ../calendar
+import ../details { Detail, Part }
 import ../game { Game }
 import ../play
 import ../script/parent
-import ../temper { Step }
+import ../temper { Day, Step }
 import ./speech { HeartRow }
+import ./transcript { verdict, weather }
 
 pub view Choices(game: Game) {
   tale = game.tale
@@ -16,6 +20,7 @@ pub view Choices(game: Game) {
     <h3 id="question">{game.cast().fill(parent.question(tale.next_part()))}</h3>
     if last is some(usual) { <HeartRow hearts={attachment(tale.beats, usual)}/> }
   </div>
+  <Outlook day={calendar.day(tale.trouble, game.night())} part={tale.next_part()}/>
   <div class="choices" role="group" aria-labelledby="question">
     for detail in offers {
       <Choice
@@ -36,6 +41,16 @@ pub view Choices(game: Game) {
       }
     </button>
   }
+}
+
+// The day's card has scrolled away by the time that it matters.
+view Outlook(day: Day, part: Part) {
+  <p class="outlook {day.mood.name}">
+    <Icon name={weather(day.mood)}/>
+    <span>{verdict(day.mood)}</span>
+    if day.focus == :wonders(part) { <span class="curious">"She's curious about this part"</span> }
+    if day.focus == :clings(part) { <span class="clinging">"She's clinging to this part"</span> }
+  </p>
 }
 
 // `step` is none on the first night, when there's nothing to change.

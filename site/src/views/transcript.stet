@@ -41,13 +41,13 @@ pub view Today(game: Game) {
   <Nell>{game.tale.cast_on(game.night() - 1).fill(evening.greeting)}</Nell>
 }
 
-table weather(mood: Mood) -> icons.Drawing {
+pub table weather(mood: Mood) -> icons.Drawing {
   :hard     => icons.cloud_rain
   :ordinary => icons.cloud_sun
   :good     => icons.sun
 }
 
-table verdict(mood: Mood) -> Str {
+pub table verdict(mood: Mood) -> Str {
   :hard     => "A hard day"
   :ordinary => "An ordinary day"
   :good     => "A good day"
