@@ -1,6 +1,7 @@
 // The story's two characters can change from night to night, so everything that's said about them
 // is written with blanks: [companion], [danger], and [Danger] for the start of a sentence.
 import ./details { Detail }
+import ./people { Character }
 
 pub data Cast { companion: Detail = :fox, danger: Detail = :dragon }
 
@@ -25,6 +26,11 @@ pub fn Cast.fill(self, script: Str) -> Text {
     .replace("[companion]", name(@companion))
     .replace("[danger]", "the {name(@danger)}")
     .replace("[Danger]", "The {name(@danger)}")
+}
+
+// As it's written at the start of a sentence.
+pub fn Cast.title(self, character: Character) -> Text {
+  @fill(if character == :companion { "[companion]" } else { "[Danger]" })
 }
 
 table name(character: Detail) -> Str {

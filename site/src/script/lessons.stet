@@ -1,14 +1,6 @@
 // What Nell took from the story, in her own words.
 import ../details { Detail, Trouble }
-
-// The people at school for whom the companion and the danger stand.
-pub data StandIns { friend: Str, friend_is: Str, other: Str, other_is: Str }
-
-pub table stand_ins(trouble: Trouble) -> StandIns {
-  :left_out  => StandIns { friend: "Priya", friend_is: "her best friend, who has been playing with someone else", other: "Marnie", other_is: "the new girl" }
-  :picked_on => StandIns { friend: "Theo", friend_is: "her friend, who sees it all and is frightened too", other: "Callum", other_is: "the big boy who picks on her" }
-  :guilty    => StandIns { friend: "Sam", friend_is: "her friend, who got the blame", other: "Mr Bell", other_is: "the teacher whose snow globe she broke" }
-}
+import ../people { stand_in }
 
 // She says it outright only if the story has given her enough to go on.
 pub table confession(trouble: Trouble) -> Str {
@@ -22,8 +14,9 @@ pub const keeping_it_in = "It's only a story. But I did think some things."
 // The same detail can help with one trouble, and be just the wrong lesson for another.
 pub fn lesson(detail: Detail, trouble: Trouble, was_told: Bool) -> Text {
   if not was_told and without_your_line(detail, trouble) is some(words) { return words }
-  people = stand_ins(trouble)
-  script(detail, trouble).replace("[friend]", people.friend).replace("[other]", people.other)
+  script(detail, trouble)
+    .replace("[friend]", people.name(stand_in(trouble, :companion)))
+    .replace("[other]", people.name(stand_in(trouble, :danger)))
 }
 
 // The usual words for these lean on your line, which she hasn't heard if she only suggested them.

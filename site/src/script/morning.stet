@@ -1,11 +1,22 @@
 // What you see through the school railings on the Monday after.
 import ../details { Detail, Part, Trouble }
+import ../people { Person }
 
 pub table title(needs_met: Int) -> Str {
   0    => "Somewhere safe to land"
   1    => "A window open a crack"
   2    => "Most of the way there"
   else => "She tells it her own way"
+}
+
+// Nobody is in more than one trouble.
+pub table role(person: Person) -> Str {
+  :priya   => "her best friend, who has been playing with someone else"
+  :marnie  => "the new girl"
+  :theo    => "her friend, who sees it all and is frightened too"
+  :callum  => "the big boy who picks on her"
+  :sam     => "her friend, who got the blame"
+  :mr_bell => "the teacher whose snow globe she broke"
 }
 
 // Each of the three lessons decides one sentence, and they read in any combination.

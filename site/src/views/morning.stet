@@ -1,9 +1,9 @@
 // The end: what came of it, and who everybody was.
 import ../details { Trouble, lesson_parts }
 import ../game { Game }
+import ../people { Character }
 import ../picture/mural { Thumbnail }
 import ../retelling
-import ../script/lessons
 import ../script/morning as script
 import ../cast { Cast }
 import ../wall
@@ -34,10 +34,10 @@ pub view Morning(game: Game) {
 }
 
 view WhoWasWho(cast: Cast, trouble: Trouble) {
-  people = lessons.stand_ins(trouble)
-
   <section class="today who">
-    <p>{cast.fill("[companion] was ")}<strong>{people.friend}</strong>", {people.friend_is}."</p>
-    <p>{cast.fill("[Danger] was ")}<strong>{people.other}</strong>", {people.other_is}."</p>
+    for character in Character.all {
+      person = people.stand_in(trouble, character)
+      <p>"{cast.title(character)} was "<strong>{people.name(person)}</strong>", {script.role(person)}."</p>
+    }
   </section>
 }
