@@ -6,6 +6,7 @@ import ./beats { Beat, Correction, Idea }
 import ./calendar { Evening, Night }
 import ./cast { Cast }
 import ./details { Detail, Trouble, part_count }
+import ./questions { Question }
 import ./tale { Tale }
 import ./ideas
 
@@ -14,7 +15,7 @@ part proofs/game
 // While `listening`, she has told that many parts of her own story. `talking` comes after it.
 pub type Stage = telling | interrupted | told | lights_out | listening(Int) | talking | morning
 
-pub type Move = tell(Detail) | tell_the_rest | go_on
+pub type Move = tell(Detail) | tell_the_rest | go_on | ask(Question)
 
 pub data Save { trouble: Trouble, moves: List<Move> = [] }
 pub Save is Json
@@ -50,6 +51,7 @@ spec fn Game.can_make(self, move: Move) -> Bool {
     :tell(detail) => @stage == :telling and @tale.is_offered(detail)
     :tell_the_rest => @stage == :telling and @tale.beats.size >= part_count
     :go_on => @stage is not :telling | :morning
+    :ask(question) => @stage == :lights_out and @tale.can_ask(question)
   }
 }
 
@@ -103,6 +105,7 @@ pub fn Game.play(edit self, move: Move) -> ignorable Bool {
     :tell(detail) => @tell(detail)
     :tell_the_rest => @tell_the_rest()
     :go_on => @go_on()
+    :ask(question) => @stage == :lights_out and @tale.ask(question)
   }
 }
 

@@ -68,3 +68,13 @@ test "a refused move in a save is passed over, wherever it comes" {
   expect game == Game.load(Save { trouble: :guilty, moves: without })
   expect game.tonight().map(it => it.line.detail) == [:fox, :forest]
 }
+
+test "a question is a move only while the light is out, and leaves it out" {
+  guess = Move.ask(:guess(:companion, :priya))
+  var game = after_first_night()
+  expect not game.play(guess)
+  game.play(:tell_the_rest)
+  expect not game.play(guess)
+  game.play(:go_on)
+  expect game.play(guess) and game.stage == :lights_out and game.night() == 2
+}

@@ -4,6 +4,7 @@ import ./calendar { Night, your_nights }
 import ./cast { Cast }
 import ./details { Detail, Part, Trouble, is_small_change, part_count }
 import ./ideas
+import ./questions { Exchange, Question }
 import ./script/nell
 import ./script/parent
 import ./temper { Change, Step }
@@ -19,6 +20,7 @@ pub type Tale {
   pub readonly trouble: Trouble,
   pub readonly beats: List<Beat>,
   pub readonly ideas: List<Idea>,
+  pub readonly exchanges: List<Exchange>,
 } where beats.size <= all_beats
   // Every night has each of the parts once, in order.
   claim every i, beat in @beats {
@@ -72,6 +74,7 @@ pub spec fn Tale.continues(self, earlier: Tale) -> Bool {
   @trouble == earlier.trouble
     and @beats.starts_with(earlier.beats)
     and @ideas.starts_with(earlier.ideas)
+    and @exchanges.starts_with(earlier.exchanges)
 }
 
 // The words for a detail that's told as line `i`. A night's first line brings in its companion and
@@ -83,7 +86,7 @@ spec fn words_at(beats: [Beat], i: Int, detail: Detail) -> Str {
   cast.fill(parent.line(detail))
 }
 
-pub fn Tale.new(trouble: Trouble) -> Tale { Tale { trouble, beats: [], ideas: [] } }
+pub fn Tale.new(trouble: Trouble) -> Tale { Tale { trouble, beats: [], ideas: [], exchanges: [] } }
 
 pub fn Tale.is_finished(self) -> Bool { @beats.size == all_beats }
 
@@ -238,4 +241,18 @@ fn Tale.first_telling_of(self, last: Line) -> Line {
   }
 
   last
+}
+
+pub fn Tale.can_ask(self, question: Question) -> Bool {
+  if @beats.is_empty() or @beats.size % part_count != 0 { return false }
+  questions.obstacle(self, @beats.size / part_count, question) is none
+}
+
+// Asks her something after tonight's story. It does nothing, and returns false, if that's closed.
+pub fn Tale.ask(edit self, question: Question) -> ignorable Bool {
+  if not @can_ask(question) { return false }
+  night = @beats.size / part_count
+  answer = questions.answer(self, question)
+  @exchanges.push(Exchange { night, question, answer })
+  true
 }
