@@ -70,6 +70,15 @@ pub fn Detail.speaks_to(self, trouble: Trouble) -> Bool { @theme == trouble and 
 // Whether this is the very thing that she needs to hear.
 pub fn Detail.answers(self, trouble: Trouble) -> Bool { @theme == trouble and @boldness == 2 }
 
+// The first step toward what she needs in a lesson's part, and the very thing.
+pub fn first_step(trouble: Trouble, part: Part) -> Detail { in_grid(trouble, part, 1) }
+pub fn boldest(trouble: Trouble, part: Part) -> Detail { in_grid(trouble, part, 2) }
+
+fn in_grid(trouble: Trouble, part: Part, boldness: Int) -> Detail {
+  Detail.all.first_where(it => it.part == part and it.theme == trouble and it.boldness == boldness)
+    else panic("only a lesson's part has a grid")
+}
+
 // A small change is one move in a lesson's grid. The other parts have no grid, and it's only her
 // attachment that makes them hard to change.
 pub fn is_small_change(from: Detail, to: Detail) -> Bool {

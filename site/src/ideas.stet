@@ -51,7 +51,7 @@ fn second_thoughts(trouble: Trouble, night: Night, beats: [Beat]) -> List<Detail
   thoughts
 }
 
-// She can find the first step toward what she needs by herself, but not the last.
+// Unasked, she can find the first step toward what she needs, but not the last.
 fn nudges(trouble: Trouble) -> List<Detail> {
   Detail.all.filter(it => it.speaks_to(trouble) and not it.answers(trouble))
 }

@@ -1,14 +1,24 @@
 // What you may ask Nell once the light is off, and what she answers.
+import ./beats { Idea }
 import ./calendar { Night }
+import ./details { Detail, Part, boldest, first_step, part_count }
 import ./ideas
 import ./people { Character, Person, stand_in }
-import ./tale { Tale }
+import ./tale { Tale, first_bold_night }
 
 const last_night_for_asking = 12
 
-pub type Question = guess(Character, Person)
+// The parts on which you can ask her opinion.
+pub table Topic | part: Part {
+  reason        | :reason
+  rescue        | :rescue
+  ending        | :ending
+}
 
-pub type Answer = yes | no
+pub type Question = guess(Character, Person) | opinion(Topic)
+
+// The first two answer a guess, and the rest are her opinions.
+pub type Answer = yes | no | right_as_it_is | hear_it_again | reminds(Idea) | suggests(Detail)
 
 pub data Exchange { night: Night, question: Question, answer: Answer }
 
@@ -20,6 +30,9 @@ pub type Obstacle =
   | already_asked
   | known(Character)
   | crossed_out
+  | hard_day
+  | has_suggested
+  | strangers_in(Topic)
 
 pub fn asked_on(tale: Tale, night: Int) -> Exchange? {
   tale.exchanges.first_where(it => it.night == night)
@@ -49,16 +62,47 @@ pub fn obstacle(tale: Tale, night: Night, question: Question) -> Obstacle? {
   match question {
     :guess(character, _) if is_known(tale, character) => :known(character)
     :guess(character, person) if is_crossed_out(tale, character, person) => :crossed_out
+    :opinion(_) if calendar.day(tale.trouble, night).mood == :hard => :hard_day
+    :opinion(_) if tale.ideas.any(idea => idea.night == night) => :has_suggested
+    :opinion(topic) if not strangers_in(tale, topic).is_empty() => :strangers_in(topic)
     else => none
   }
 }
 
-pub fn answer(tale: Tale, question: Question) -> Answer {
+// The characters that you've still to work out before you can ask about this.
+pub fn strangers_in(tale: Tale, topic: Topic) -> List<Character> {
+  Character.all.filter(character => needs(topic, character) and not is_known(tale, character))
+}
+
+table needs(topic: Topic, character: Character) -> Bool {
+  :reason | :danger    => true
+  :rescue | :companion => true
+  :ending | _          => true
+  _       | _          => false
+}
+
+pub fn answer(tale: Tale, night: Night, question: Question) -> Answer {
   match question {
-    :guess(character, person) => if stand_in(tale.trouble, character) == person {
-      :yes
-    } else {
-      :no
-    }
+    :guess(character, person) if stand_in(tale.trouble, character) == person => :yes
+    :guess(_, _) => :no
+    :opinion(topic) => opinion(tale, night, topic.part)
   }
+}
+
+fn opinion(tale: Tale, night: Night, part: Part) -> Answer {
+  (step, goal) = (first_step(tale.trouble, part), boldest(tale.trouble, part))
+  tonight = told_on(tale, night, part)
+  if tonight == goal { return :right_as_it_is }
+  if tonight != step { return wish_for(tale, step) }
+  is_ready = night >= first_bold_night and told_on(tale, night - 1, part) == step
+  if is_ready { wish_for(tale, goal) } else { :hear_it_again }
+}
+
+fn told_on(tale: Tale, night: Night, part: Part) -> Detail {
+  tale.beats[(night - 1) * part_count + Int(part)].line.detail
+}
+
+fn wish_for(tale: Tale, wish: Detail) -> Answer {
+  earlier = tale.ideas.first_where(idea => idea.detail == wish) else return :suggests(wish)
+  :reminds(earlier)
 }

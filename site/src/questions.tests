@@ -56,3 +56,67 @@ test "one correction leaves her willing, and two don't" {
   expect obstacle(once, 4, :guess(:danger, :callum)) is none
   expect obstacle(twice, 4, :guess(:danger, :callum)) == :turned_away
 }
+
+// Both characters were worked out on the first two nights, and nothing has been changed.
+fn both_known(nights: Int) -> Tale {
+  var tale = settled(:guilty, 1)
+  expect tale.ask(:guess(:companion, :sam))
+  tell_night(edit tale, [])
+  expect tale.ask(:guess(:danger, :mr_bell))
+  for _ in 2..nights { tell_night(edit tale, []) }
+  tale
+}
+
+fn open_topics(tale: Tale) -> List<Topic> { Topic.all.filter(it => tale.can_ask(:opinion(it))) }
+
+test "the reason needs the danger known, the rescue the companion, and the ending both" {
+  (guess, topic) = each(
+    (Question.guess(:companion, :sam), Topic.rescue),
+    (Question.guess(:danger, :mr_bell), Topic.reason),
+  )
+  var tale = settled(:guilty, 1)
+  expect open_topics(tale) == []
+  tale.ask(guess)
+  tell_night(edit tale, [])
+  expect open_topics(tale) == [topic]
+}
+
+// She suggests something on nights 3, 6 and 10, and nights 4, 8 and 12 follow hard days.
+test "her opinion is closed after a hard day, or a suggestion" {
+  night = each(3..=13)
+  expect open_topics(both_known(night)).size == if night is 5 | 7 | 9 | 11 { 3 } else { 0 }
+}
+
+test "she wishes for the boldest only on hearing the first step twice running, from night 7" {
+  var tale = both_known(2)
+  tell_night(edit tale, [:peek])
+  for _ in 4..=5 { tell_night(edit tale, []) }
+  expect ask(edit tale, :opinion(:rescue)) == :hear_it_again
+  tell_night(edit tale, [])
+  tell_night(edit tale, [:letter])
+  expect answer(tale, 7, :opinion(:ending)) == :hear_it_again
+  expect answer(tale, 7, :opinion(:rescue)) == :suggests(:own_up)
+}
+
+test "she goes by what was told, and not by a line that she stopped" {
+  var tale = both_known(4)
+  tell_night(edit tale, [:peek])
+  expect not tale.has_told(:peek) and ask(edit tale, :opinion(:rescue)) == :suggests(:peek)
+  expect tale.ideas.last() == Idea { night: 5, detail: :peek }
+}
+
+test "another trouble's boldest detail isn't right as it is" {
+  var tale = both_known(2)
+  tell_night(edit tale, [:peek])
+  for _ in 4..=6 { tell_night(edit tale, []) }
+  tell_night(edit tale, [:wave])
+  tell_night(edit tale, [])
+  tell_night(edit tale, [:invite])
+  expect tale.has_told(:invite) and ask(edit tale, :opinion(:rescue)) == :suggests(:peek)
+}
+
+test "she reminds you of a wish that she suggested unasked, and has no new idea" {
+  var tale = both_known(7)
+  expect ask(edit tale, :opinion(:reason)) == :reminds(Idea { night: 6, detail: :searching })
+  expect tale.ideas == both_known(7).ideas and open_topics(tale) == []
+}

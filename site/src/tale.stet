@@ -252,7 +252,8 @@ pub fn Tale.can_ask(self, question: Question) -> Bool {
 pub fn Tale.ask(edit self, question: Question) -> ignorable Bool {
   if not @can_ask(question) { return false }
   night = @beats.size / part_count
-  answer = questions.answer(self, question)
+  answer = questions.answer(self, night, question)
+  if answer is :suggests(wish) { @ideas.push(Idea { night, detail: wish }) }
   @exchanges.push(Exchange { night, question, answer })
   true
 }
