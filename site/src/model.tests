@@ -3,9 +3,11 @@
 // the rules that it checks. So a change that would turn one answer in some save fails here.
 import random
 
-import ./beats { Reply }
+import ./beats { Idea, Reply }
 import ./calendar
 import ./details { Detail, Part, Trouble }
+import ./people { Character, Person }
+import ./questions { Exchange, Question, Topic }
 import ./retelling
 import ./tale { Tale }
 
@@ -28,6 +30,13 @@ fn ladder(trouble: Trouble) -> List<Detail> {
     ]
     :guilty => [:furious, :searching, :sad, :hide, :peek, :own_up, :dream, :letter, :mend]
   }
+}
+
+// Who the companion is, and who the danger is.
+table who(trouble: Trouble) -> Str {
+  :left_out  => "priya marnie"
+  :picked_on => "theo callum"
+  :guilty    => "sam mr_bell"
 }
 
 const her_places: List<Detail> = [:socks, :jellies, :umbrellas]
@@ -60,6 +69,10 @@ data Model {
   told: List<(Int, Detail)> = [],
   stopped: List<(Int, Detail)> = [],
   ideas: List<(Int, Detail)> = [],
+  exchanges: List<Exchange> = [],
+  known: List<Character> = [],
+  // The night after the latest wrong guess.
+  sulks_on: Int = 0,
 }
 
 fn Model.today(self) -> Text { days(@trouble).split(' ').list()[@night - 1] }
@@ -128,6 +141,9 @@ fn Model.hear(edit self, detail: Detail, answer: Answer) {
 fn Model.turn_out_the_light(edit self) {
   will_talk = @tonight.count(it => it == :corrects) < 2 and not @today().starts_with("hard")
   if will_talk and @wish() is some(wish) { @ideas.push((@night, wish)) }
+}
+
+fn Model.say_good_night(edit self) {
   @night += 1
   @tonight.clear()
 }
@@ -142,6 +158,55 @@ fn Model.wish(self) -> Detail? {
     told = @latest(wish.part) else wish
     told != wish and not @is_her_idea(wish) and not (helpful.has(told) and boldness(told) == 2)
   })
+}
+
+fn Model.is_open(self, question: Question) -> Bool {
+  if @night > 12 or @night == @sulks_on or @exchanges.last()?.night == @night { return false }
+  if @tonight.size < 6 or @tonight.count(it => it == :corrects) >= 2 { return false }
+  has_opinions = not @today().starts_with("hard") and @ideas.last()?.0 != @night
+  match question {
+    :guess(character, _) =>
+      not @known.has(character) and @exchanges.all(it => it.question != question)
+    :opinion(:reason) => has_opinions and @known.has(:danger)
+    :opinion(:rescue) => has_opinions and @known.has(:companion)
+    :opinion(:ending) => has_opinions and @known.size == 2
+  }
+}
+
+fn Model.ask(edit self, question: Question) {
+  answer = match question {
+    :guess(character, person) => @hear_guess(character, person)
+    :opinion(topic) => @give_opinion(topic)
+  }
+
+  @exchanges.push(Exchange { night: @night, question, answer })
+}
+
+fn Model.hear_guess(edit self, character: Character, person: Person) -> questions.Answer {
+  if who(@trouble).split(' ').list()[Int(character)] == person.name {
+    @known.push(character)
+    return :yes
+  }
+
+  @sulks_on = @night + 1
+  :no
+}
+
+fn Model.give_opinion(edit self, topic: Topic) -> questions.Answer {
+  (first, last) = (ladder(@trouble)[3 * Int(topic) + 1], ladder(@trouble)[3 * Int(topic) + 2])
+  if @told.has((@night, last)) { return :right_as_it_is }
+  var wish = first
+  if @told.has((@night, first)) {
+    if @night < 7 or not @told.has((@night - 1, first)) { return :hear_it_again }
+    wish = last
+  }
+
+  for (night, detail) in @ideas {
+    if detail == wish { return :reminds(Idea { night, detail }) }
+  }
+
+  @ideas.push((@night, wish))
+  :suggests(wish)
 }
 
 // Her detail for this part and the night it's credited to. That's the night it first came up, or
@@ -160,17 +225,42 @@ fn Model.her_version(self, part: Part) -> (Int, Detail) {
   source
 }
 
-// This parent tries anything at all for about one line in `patience`.
-fn play_both(trouble: Trouble, seed: Int, patience: Int) {
+const all_questions = Topic.all.map(it => Question.opinion(it))
+  + Character.all.flat_map(character => Person.all.map(it => Question.guess(character, it)))
+
+// Half of this parent's questions are anything that's open, and the rest are no wrong guess.
+fn ask_both(edit tale: Tale, edit model: Model, edit rng: random.Rng) {
+  open = all_questions.filter(it => model.is_open(it))
+  expect all_questions.filter(it => tale.can_ask(it)) == open
+  wise = open.filter(it => questions.answer(tale, model.night, it) != :no)
+  choices = if rng.below(2) == 0 { open } else { wise }
+  if choices.is_empty() { return }
+  question = choices[rng.below(choices.size)]
+  expect tale.ask(question)
+  model.ask(question)
+  expect not all_questions.any(it => tale.can_ask(it))
+}
+
+// This parent tries anything at all for about one line in `patience`. One who asks questions also
+// goes toward her trouble as often, or she would seldom hear its boldest details.
+fn play_both(trouble: Trouble, seed: Int, patience: Int, asks: Bool = false) -> ignorable Tale {
   var tale = Tale(trouble), model = Model { trouble }, rng = random.new(seed)
   for _ in 0..13 * 6 {
     offers = model.offers()
     expect Detail.all.filter(it => tale.is_offered(it)) == offers
     any_offer = offers[rng.below(offers.size)]
     usual = model.latest(any_offer.part) else any_offer
-    detail = if rng.below(patience) == 0 { any_offer } else { usual }
+    detail = match rng.below(patience) {
+      0 => any_offer
+      1 if asks => offers.last_where(it => theme(it) == trouble) else usual
+      else => usual
+    }
+
     expect tale.tell(detail)
     expect tale.beats.last().map(beat => answer_in(beat.reply)) == model.tell(detail)
+    if model.tonight.size < 6 { continue }
+    if asks { ask_both(edit tale, edit model, edit rng) }
+    model.say_good_night()
   }
 
   expect tale.is_finished()
@@ -178,6 +268,8 @@ fn play_both(trouble: Trouble, seed: Int, patience: Int) {
   expect tale.ideas.map(idea => (Int(idea.night), idea.detail)) == model.ideas
   expect retelling.her_story(tale).map(piece => (Int(piece.night), piece.detail))
     == Part.all.map(part => model.her_version(part))
+  expect tale.exchanges == model.exchanges
+  tale
 }
 
 test "whole games have the model's offers, answers, suggestions and last story" {
@@ -186,6 +278,24 @@ test "whole games have the model's offers, answers, suggestions and last story" 
 }
 
 test "so does any other game" (trouble: Trouble, seed: Int) { play_both(trouble, seed, 3) }
+
+test "games with questions have the model's open questions and answers, of every kind" {
+  trouble = each(Trouble.all)
+  var answers = List<questions.Answer>()
+  for seed in 0..60 {
+    answers += play_both(trouble, seed, 3 + seed % 4, asks: true).exchanges.map(it => it.answer)
+  }
+
+  expect [questions.Answer.yes, :no, :right_as_it_is, :hear_it_again].all(it => answers.has(it))
+  for bold in 1..=2 {
+    expect answers.any(it => it is :suggests(wish) and boldness(wish) == bold)
+    expect answers.any(it => it is :reminds(idea) and boldness(idea.detail) == bold)
+  }
+}
+
+test "so does any other game with questions" (trouble: Trouble, seed: Int) {
+  play_both(trouble, seed, 4, asks: true)
+}
 
 test "each day is as it was when the games now saved were played" {
   (trouble, night) = (each(Trouble.all), each(1..=13))
