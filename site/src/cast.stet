@@ -28,6 +28,8 @@ pub fn Cast.fill(self, script: Str) -> Text {
     .replace("[Danger]", "The {name(@danger)}")
 }
 
+pub fn Cast.mention(self, character: Character) -> Text { @fill("[{character.name}]") }
+
 // As it's written at the start of a sentence.
 pub fn Cast.title(self, character: Character) -> Text {
   @fill(if character == :companion { "[companion]" } else { "[Danger]" })
