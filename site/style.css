@@ -93,6 +93,7 @@ button.primary:hover { background: #ffd592; }
   animation-delay: 0.25s;
 }
 
+.you { position: relative; align-self: flex-start; max-width: 88%; padding: 0.5rem 0.9rem; border: 1px solid var(--edge); border-radius: 1.1rem 1.1rem 1.1rem 0.25rem; color: var(--lamp); font: 1.08rem/1.35 var(--font-story); }
 .nell q { font: italic 1.08rem/1.3 var(--font-story); }
 
 .reasons { display: flex; flex-wrap: wrap; justify-content: flex-end; align-items: center; gap: 0.1rem 0.5rem; color: var(--hush); font-size: 0.8rem; }
@@ -103,7 +104,7 @@ button.primary:hover { background: #ffd592; }
 .hearts .full { color: var(--rose); fill: currentColor; }
 
 .dark-room { display: flex; flex-direction: column; gap: 1rem; margin-block: auto; }
-.dark-room .nell { background: #34356b; color: var(--cream); font-size: 1.15rem; animation: appear 1.2s 0.4s backwards; }
+.dark-room .nell { background: #34356b; color: var(--cream); font-size: 1.15rem; scroll-margin: 0.5rem; animation: appear 1.2s 0.4s backwards; }
 
 /* The last night, and the morning after. */
 
@@ -153,7 +154,18 @@ button.primary:hover { background: #ffd592; }
 .choice[data-kind=her_idea] { border-color: var(--mint); }
 .choice[data-kind=her_idea] small { color: var(--mint); }
 .choice[data-kind=big] { border-style: dashed; background: none; }
-.rest { justify-self: center; min-height: 1.75rem; color: var(--lamp); font-size: 0.9rem; }
+.choice:disabled { border-color: var(--raised); background: none; color: var(--hush); opacity: 1; }
+.choices.pair { grid-template-columns: repeat(2, minmax(0, 1fr)); }
+.rest, .back { justify-self: center; min-height: 1.75rem; color: var(--lamp); font-size: 0.9rem; }
+
+.parting-words { display: flex; gap: 0.6rem; }
+.parting-words button { flex: 1; }
+.ask { min-height: 3rem; border: 1px solid var(--lamp); border-radius: 1.5rem; background: none; color: var(--lamp); font-size: 1rem; }
+.ask:hover { background: var(--raised); }
+.closed { color: var(--hush); font-size: 0.85rem; line-height: 1.3; text-align: center; }
+.picker { display: grid; gap: inherit; }
+.back { flex: none; }
+s { text-decoration-color: var(--rose); }
 
 /* The notebook. */
 
@@ -184,6 +196,8 @@ dialog.notebook { width: min(34rem, 100vw); max-width: none; scrollbar-color: va
   .welcome { font-size: 1.08rem; }
   .line, .attempt, .today, .question h3 { font-size: 1rem; }
   .nell { font-size: 0.9rem; }
+  .dark-room { gap: 0.55rem; }
+  .dark-room .nell { font-size: 1rem; }
   .choices { gap: 0.3rem; }
   .choice { min-height: 2.9rem; padding: 0.2rem; font-size: 0.88rem; }
 }

@@ -81,7 +81,46 @@ pub fn on_the_wall(tab: BrowserTab, finish: Str) -> List<Text> {
 // Whether all of it is within `frame`, and on a phone's screen that's 360 by 640.
 pub fn is_in_view(tab: BrowserTab, selector: Str, frame: Str = "body") -> Bool {
   (box, around) = (tab.bounding_box(css(selector)), tab.bounding_box(css(frame)))
-  box.x >= 0.0 and box.x + box.width <= 360.0
+  box.x >= 0.0
+    and box.x + box.width <= 360.0
     and box.y >= max(around.y, 0.0)
     and box.y + box.height <= min(around.y + around.height, 640.0)
 }
+
+// The moves as far as lights out on this night, with nothing changed or asked.
+pub fn until_dark(night: Int) -> List<Move> {
+  moves = nights(night)
+  moves[..moves.size - 1]
+}
+
+// Goes from one lights out to the next. `start` is how the story begins, and the rest of it is like
+// last time.
+pub fn next_night(tab: BrowserTab, start: [Str] = []) {
+  press(tab, "Good night, Nell")
+  choose(tab, start)
+  press(tab, if start.is_empty() { "Tell it all like last time" } else { "Tell the rest like last time" })
+  press(tab, "Turn out the light")
+}
+
+// Returns her answer.
+pub fn ask(tab: BrowserTab, labels: [Str]) -> ignorable Text {
+  press(tab, "Ask her one thing")
+  choose(tab, labels)
+  last_said(tab)
+}
+
+// What's open after choosing these, followed by each reason for what isn't. It then backs out.
+pub fn look_at_questions(tab: BrowserTab, labels: [Str] = []) -> List<Text> {
+  press(tab, "Ask her one thing")
+  choose(tab, labels)
+  seen = tab.texts(css(".choice:not([disabled]) .label")) + tab.texts(css(".choice[disabled] small"))
+  press(tab, "Never mind")
+  seen
+}
+
+pub fn why_nothing_is_open(tab: BrowserTab) -> Text {
+  expect tab.texts(css("footer button")) == ["Good night, Nell"]
+  tab.texts(css(".closed")).join("")
+}
+
+pub const everybody: List<Text> = ["Callum", "Marnie", "Mr Bell", "Priya", "Sam", "Theo"]

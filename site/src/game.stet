@@ -208,6 +208,11 @@ pub fn Game.idea(self, night: Night) -> Idea? {
   @tale.ideas.first_where(idea => idea.night == night)
 }
 
+// An idea that you asked for is shown as her answer instead.
+pub fn Game.unasked_idea(self, night: Night) -> Idea? {
+  if questions.asked_on(@tale, night)?.answer is some(:suggests(_)) { none } else { @idea(night) }
+}
+
 // Whether the game once stood at lights out with this as that night's idea, which the page shows.
 spec fn was_shown(idea: Idea, trouble: Trouble, moves: [Move]) -> Bool {
   any count in 0..=moves.size { replayed(trouble, moves[..count]).is_showing(idea) }

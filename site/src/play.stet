@@ -33,10 +33,16 @@ action pause() {
   await sleep(300ms)
 }
 
-pub fn make(move: Move) {
-  if pause.running { return }
-  shown = copy @saved else return
+// Returns false for a press that should be ignored.
+pub fn take_press() -> Bool {
+  if pause.running { return false }
   pause()
+  true
+}
+
+pub fn make(move: Move) {
+  shown = copy @saved else return
+  if not take_press() { return }
   @bookmark.change(it => {
     if edit it.save is some(save) { save.add(move, shown) }
   })
@@ -45,8 +51,7 @@ pub fn make(move: Move) {
 // Begins a game in place of `shown`, which is the save that the player was asked about. If another
 // tab has played since then, they haven't agreed to forget that, so it's kept.
 pub fn begin(shown: Save?) {
-  if pause.running { return }
-  pause()
+  if not take_press() { return }
 
   // The first trouble is chosen at random. After that they take turns, so that none comes twice
   // before the player has met all three.

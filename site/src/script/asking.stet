@@ -7,6 +7,9 @@ import ../questions { Exchange, Obstacle, Question }
 import ../tale { Tale }
 import ./nell
 
+// This is shown at the first lights out.
+pub const tip = "Each night you may ask her one thing. Guess who a character is like, and once you're right, you can ask how the story should go. Guess wrong, and she won't take a question the next night."
+
 // These can be matched with her whispers. They're the same in every game, and give no trouble away.
 pub table description(person: Person) -> Str {
   :callum  => "in Year Four"

@@ -6,12 +6,11 @@ import ../calendar { her_night }
 import ../details { part_count }
 import ../game { Game }
 import ../play
-import ../script/nell
 import ./choices { Choices }
 import ./last_night { HerTelling, WhatSheTook }
+import ./lights_out { Asking, LightsOut }
 import ./morning { Morning }
 import ./notebook { Notebook }
-import ./speech { Aside, Nell }
 import ./transcript { Transcript }
 
 pub view Bedside(game: Game) {
@@ -45,7 +44,7 @@ pub view Bedside(game: Game) {
       :telling => <Choices game={game}/>
       :interrupted => <GoOn label="Rub it out, and tell it her way"/>
       :told => <GoOn label="Turn out the light"/>
-      :lights_out => <GoOn label="Good night, Nell"/>
+      :lights_out => <Asking game={game}><GoOn label="Good night, Nell"/></Asking>
       :listening(0) => <GoOn label="Sit in the listening place"/>
       :listening(count) => <GoOn
         label={if count < part_count { "And then?" } else { "Say nothing, and wait" }}
@@ -87,19 +86,4 @@ view Tools(game: Game) {
 
 view GoOn(label: Str) {
   <button class="primary" autofocus on.click={play.make(:go_on)}>{label}</button>
-}
-
-view LightsOut(game: Game) {
-  <div class="dark-room">
-    if game.whisper(game.night()) is some(whisper) {
-      <Aside text="You stay a minute in the dark. You think she's asleep, and then:"/>
-      <Nell>{whisper}</Nell>
-    } else {
-      <Aside text="She has turned to the wall. She had to put you right too often, and whatever she might have told you tonight, she keeps."/>
-    }
-    if game.idea(game.night()) is some(idea) {
-      <Aside text="You've got as far as the door."/>
-      <Nell>{game.cast().fill(nell.suggestion(idea.detail))}</Nell>
-    }
-  </div>
 }

@@ -37,7 +37,11 @@ view WhoWasWho(cast: Cast, trouble: Trouble) {
   <section class="today who">
     for character in Character.all {
       person = people.stand_in(trouble, character)
-      <p>"{cast.title(character)} was "<strong>{people.name(person)}</strong>", {script.role(person)}."</p>
+      <p>
+        "{cast.title(character)} was "
+        <strong>{people.name(person)}</strong>
+        ", {script.role(person)}."
+      </p>
     }
   </section>
 }

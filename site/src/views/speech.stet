@@ -1,11 +1,20 @@
 // The kinds of thing that appear on the page as the night goes on.
 import icons { Icon }
 
+import ../questions { Exchange }
+import ../script/asking
+import ../tale { Tale }
 import ../temper { Hearts, max_hearts }
 
 // Something that Nell says aloud.
-pub view Nell(children: view()) {
-  <p class="nell"><span class="sr-only">"Nell: "</span>children()</p>
+pub view Nell(children: view(), ...p) {
+  <p class="nell" ...><span class="sr-only">"Nell: "</span>children()</p>
+}
+
+// Your question, and her answer.
+pub view Asked(tale: Tale, exchange: Exchange) {
+  <p class="you"><span class="sr-only">"You: "</span>{asking.question(tale, exchange)}</p>
+  <Nell>{asking.answer(tale, exchange)}</Nell>
 }
 
 // Something that you see her do.
