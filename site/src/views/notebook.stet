@@ -5,14 +5,17 @@ import widgets/tabs
 
 import ../calendar { Night, your_nights }
 import ../game { Game }
+import ../people { Character, Person }
 import ../picture/mural { Thumbnail }
 import ../play
-import ../script/nell
+import ../questions
+import ../script/asking
 import ../wall
-import ./speech { Aside, Nell }
+import ./speech { Aside, Asked, Nell }
 
 table Section | title: Str {
   clues       | "Clues"
+  whos_who    | "Who's who"
   tellings    | "Tellings"
   advice      | "How it works"
 }
@@ -54,6 +57,7 @@ pub view Notebook(game: Game, on.close) {
     <tabs.Panel id="notebook">
       match @section {
         :clues => <Clues game={game}/>
+        :whos_who => for character in Character.all { <WhoIs game={game} character={character}/> }
         :tellings => <Tellings game={game}/>
         :advice => {
           <Advice/>
@@ -70,11 +74,47 @@ view Clues(game: Game) {
       <NightTitle night={night}/>
       <Aside text={calendar.evening(game.tale.trouble, night).note}/>
       if game.whisper(night) is some(whisper) { <Nell>{whisper}</Nell> }
-      if game.idea(night) is some(idea) {
-        <Nell>{game.tale.cast_on(night).fill(nell.suggestion(idea.detail))}</Nell>
+      if game.unasked_idea(night) is some(idea) {
+        <Nell>{asking.suggestion(game.tale, idea)}</Nell>
+      }
+      if questions.asked_on(game.tale, night) is some(exchange) {
+        <Asked tale={game.tale} exchange={exchange}/>
       }
     </article>
   }
+}
+
+view WhoIs(game: Game, character: Character) {
+  tale = game.tale
+  is_chosen = tale.beats.size > Int(character.part)
+  known_on = questions.known_on(tale, character)
+  stand_in = people.stand_in(tale.trouble, character)
+
+  <article class="whos-who" data-character={character}>
+    <h3>
+      if is_chosen { {game.cast().title(character)} } else { {character.part.title} }
+    </h3>
+    if known_on is some(night) {
+      <p class="known">
+        "Known to be "<strong>{people.name(stand_in)}</strong>", since {calendar.full_name(night)}."
+      </p>
+    } else {
+      <Aside text="You haven't worked out who this is."/>
+    }
+    <ul>
+      for person in Person.all {
+        name = people.name(person)
+        is_crossed_out = questions.is_crossed_out(tale, character, person)
+        if known_on is not none and person != stand_in and not is_crossed_out { continue }
+        <li>
+          if is_crossed_out { <s>{name}</s> } else { {name} }
+          <small>
+            " {asking.description(person)}{if is_crossed_out { ". She said no." } else { "" }}"
+          </small>
+        </li>
+      }
+    </ul>
+  </article>
 }
 
 view Tellings(game: Game) {
@@ -104,6 +144,14 @@ view Advice() {
     <dt>"Listen"</dt>
     <dd>
       "The characters stand for someone. Work out what's wrong, and what she needs the story to say. You'll know when a change strikes home."
+    </dd>
+    <dt>"Ask one thing"</dt>
+    <dd>
+      "At lights out on nights 1 to 12 you may ask one question, unless she has turned to the wall. It costs no hearts and no room. Guess who a character is like, from her whispers. If you're wrong, she won't take a question the next night."
+    </dd>
+    <dt>"Ask what she thinks"</dt>
+    <dd>
+      "Once you know the danger, you can ask how the reason should go. The rescue needs the companion, and the ending needs both. What she wishes for counts as her idea. She won't say after a hard day, or if she has made a suggestion that night."
     </dd>
     <dt>"Mind the hearts"</dt>
     <dd>

@@ -1,6 +1,9 @@
 import test_tabs { css, open_tab }
 
-import ../browsing { choose, fortnight, nights, open_game, press }
+import ../browsing {
+  ask, choose, fortnight, is_in_view, next_night, nights, open_game, press, until_dark,
+}
+import ../details { Trouble }
 
 with test_tabs
 
@@ -91,4 +94,49 @@ test "a game that's already saved opens where it was, with the words that were s
     "Then Nell woke up, and it was all a dream, so none of it counted. The end.",
   ]
   expect tab.texts(css(".notebook .line")) == List.filled(6, story).flat_map(it => it)
+}
+
+test "the clues have each question and answer once, under its night" {
+  tab = open_game(:guilty, until_dark(1))
+  admission = ask(tab, ["Who is Fox like?", "Sam"])
+  next_night(tab)
+  wish = ask(tab, ["The rescue"])
+  next_night(tab, ["Bear"])
+  tab.click("Notebook")
+  said = [1, 2, 3].map(
+    night => tab.texts(css(".notebook article:nth-last-of-type({night}) p"))[2..].list()
+  )
+  expect said[0] == ["You: Is Fox a bit like Sam?", "Nell: {admission}"]
+  expect said[1] == ["You: How do you think the rescue should go?", "Nell: {wish}"]
+  expect said[2] == ["Nell: Tomorrow the bed could go where they grow umbrellas. In fields."]
+}
+
+test "who's who has what's known and what's crossed out, for each character" {
+  tab = open_game(:guilty, until_dark(1))
+  ask(tab, ["Who is Fox like?", "Theo"])
+  next_night(tab)
+  next_night(tab, ["Bear"])
+  ask(tab, ["Who is Bear like?", "Sam"])
+  next_night(tab)
+  ask(tab, ["Who is the Dragon like?", "Callum"])
+  for label in ["Notebook", "Who's who"] { tab.click(label) }
+  expect tab.texts(css(".whos-who h3, .whos-who p, .whos-who s")) == [
+    "Bear",
+    "Known to be Sam, since the first Wednesday.",
+    "Theo",
+    "The Dragon",
+    "You haven't worked out who this is.",
+    "Callum",
+  ]
+  expect tab.count(css("[data-character=danger] li")) == 6
+}
+
+test "who's who gives nothing away in a new game, and its tab fits a small phone" {
+  tab = open_game(each(Trouble.all), [])
+  tab.resize(360, 640)
+  for label in ["Notebook", "Who's who"] { press(tab, label) }
+  expect tab.texts(css(".whos-who h3")) == ["The companion", "The danger"]
+  expect tab.count(css(".whos-who li")) == 12 and tab.count(css(".known, .whos-who s")) == 0
+  expect is_in_view(tab, "[role=tab]:last-child")
+    and not tab.overflows_horizontally(css("[role=tablist]"))
 }
