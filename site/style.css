@@ -117,6 +117,14 @@ button.primary:hover { background: #ffd592; }
 .then-and-now figcaption { margin-top: 0.3rem; color: var(--hush); font-size: 0.8rem; text-align: center; }
 .who { display: grid; gap: 0.4rem; }
 .who strong { color: var(--lamp); }
+.who small { margin-top: -0.35rem; color: var(--hush); font: 0.85rem/1.4 var(--font-sans); }
+.who .found { color: var(--mint); }
+.needed { display: flex; flex-direction: column; gap: 0.5rem; margin: 0; }
+.needed > div { display: block; padding-left: 0.7rem; border-left: 3px solid var(--edge); }
+.needed > [data-progress=first_step] { border-color: var(--lamp); }
+.needed > [data-progress=whole_way] { border-color: var(--mint); }
+.needed dt { color: var(--cream); font: 1.05rem/1.3 var(--font-story); }
+.needed dd { margin: 0; color: var(--hush); font-size: 0.85rem; }
 
 /* What you can say next. */
 

@@ -131,6 +131,14 @@ fn best_loved(tale: Tale, part: Part) -> Line {
   tale.beats.first_where(beat => beat.line.detail == best.detail)?.line else best
 }
 
+// How near a lesson in her story came to the thing that she needed from that part.
+pub type Progress = neither | first_step | whole_way
+
+pub fn progress(detail: Detail, trouble: Trouble) -> Progress {
+  if detail.answers(trouble) { return :whole_way }
+  if detail.speaks_to(trouble) { :first_step } else { :neither }
+}
+
 // How many of the three things that she needed to hear are in her story.
 pub fn needs_met(story: [Piece], trouble: Trouble) -> Int {
   story.count(piece => piece.detail.answers(trouble))

@@ -1,6 +1,7 @@
 // What you see through the school railings on the Monday after.
 import ../details { Detail, Part, Trouble }
 import ../people { Person }
+import ../retelling
 
 pub table title(needs_met: Int) -> Str {
   0    => "Somewhere safe to land"
@@ -21,10 +22,10 @@ pub table role(person: Person) -> Str {
 
 // Each of the three lessons decides one sentence, and they read in any combination.
 pub fn sentence(detail: Detail, trouble: Trouble) -> Str {
-  if detail.answers(trouble) {
-    when_it_helped(trouble, detail.part)
-  } else {
-    when_it_did_not(trouble, detail.part)
+  match retelling.progress(detail, trouble) {
+    :whole_way => when_it_helped(trouble, detail.part)
+    :first_step => when_it_was_a_start(trouble, detail.part)
+    :neither => when_it_did_not(trouble, detail.part)
   }
 }
 
@@ -40,6 +41,18 @@ table when_it_helped(trouble: Trouble, part: Part) -> Str {
   :guilty    | _       => "By home time there's a jam jar on his desk. When you shake it, it snows."
 }
 
+table when_it_was_a_start(trouble: Trouble, part: Part) -> Str {
+  :left_out  | :reason => "Marnie is by the coats, and Nell still goes round her, but she looks back twice."
+  :left_out  | :rescue => "When the two girls go out to play, she gets halfway across the playground, and does a very small wave."
+  :left_out  | _       => "At home time she says that Marnie could hold one end of the long rope some day, if she asked."
+  :picked_on | :reason => "The yellow hat comes out of her bag, though it only gets as far as her pocket."
+  :picked_on | :rescue => "She says nothing at the water fountain, but she goes the short way, holding Theo's hand."
+  :picked_on | _       => "She doesn't ask you to come in, but when you say that you'll have a word at the office, she nods."
+  :guilty    | :reason => "Mr Bell is on the gate, still very tall, but Nell can see that he's missing something."
+  :guilty    | :rescue => "She only says good morning to him, but she says it to his face, and not to his shoes."
+  :guilty    | _       => "The jam jar isn't ready, but by home time there's a picture of snow on his desk, with no name on it."
+}
+
 table when_it_did_not(trouble: Trouble, part: Part) -> Str {
   :left_out  | :reason => "Marnie is by the coats, and Nell goes round her as if she had spikes."
   :left_out  | :rescue => "When the two girls go out to play, she gets halfway across the playground, and the words don't come."
@@ -50,4 +63,9 @@ table when_it_did_not(trouble: Trouble, part: Part) -> Str {
   :guilty    | :reason => "Mr Bell is on the gate, and to Nell he's still about forty feet tall."
   :guilty    | :rescue => "She stops in front of him, opens her mouth, and says good morning."
   :guilty    | _       => "The jam jar stays under her bed, half made. You'll tell it again tonight."
+}
+
+test "each part of each trouble has its own sentence for a miss, a first step and the whole way" {
+  all = Detail.all.filter_map(detail => Text(sentence(detail, try detail.theme)))
+  expect Set.of(all).size == 27
 }

@@ -59,7 +59,14 @@ test "the morning shows what came of it, and who was who" {
   expect tab.texts(css(".outcome")) == ["Most of the way there"]
   expect tab.texts(css(".needs"))
     == ["Her story held 2 of the 3 things that she most needed to hear."]
-  expect tab.has_text(css(".line"), "The yellow hat stays in her bag")
+  expect tab.texts(css(".needed dt"))
+    == ["It's not her fault", "She says stop", "She tells a grown-up"]
+  expect tab.texts(css(".needed dd")) == [
+    "Her story had its first step, “It likes to feel big”.",
+    "Her story had it.",
+    "Her story had it.",
+  ]
+  expect tab.has_text(css(".line"), "The yellow hat comes out of her bag")
   expect tab.has_text(css(".line"), "the pigeons leave")
     and tab.has_text(css(".line"), "tells it all")
   expect tab.texts(css(".who p")) == [

@@ -1,10 +1,14 @@
 // The end: what came of it, and who everybody was.
-import ../details { Trouble, lesson_parts }
+import ../calendar
+import ../details { Detail, Trouble, boldest, lesson_parts }
 import ../game { Game }
 import ../people { Character }
 import ../picture/mural { Thumbnail }
+import ../questions
 import ../retelling
 import ../script/morning as script
+import ../script/parent
+import ../tale { Tale }
 import ../cast { Cast }
 import ../wall
 
@@ -27,21 +31,42 @@ pub view Morning(game: Game) {
       <figcaption>"As she told it"</figcaption>
     </figure>
   </div>
-  <WhoWasWho cast={Cast.of(details)} trouble={trouble}/>
+  <WhoWasWho cast={Cast.of(details)} tale={game.tale}/>
   <p class="aside needs">
     "Her story held {needs_met} of the 3 things that she most needed to hear."
   </p>
+  <dl class="needed">
+    for detail in taught { <Need had={detail} trouble={trouble}/> }
+  </dl>
 }
 
-view WhoWasWho(cast: Cast, trouble: Trouble) {
+view WhoWasWho(cast: Cast, tale: Tale) {
   <section class="today who">
     for character in Character.all {
-      person = people.stand_in(trouble, character)
-      <p>
-        "{cast.title(character)} was "
-        <strong>{people.name(person)}</strong>
-        ", {script.role(person)}."
-      </p>
+      person = people.stand_in(tale.trouble, character)
+      name = people.name(person)
+      <p>"{cast.title(character)} was "<strong>{name}</strong>", {script.role(person)}."</p>
+      if questions.known_on(tale, character) is some(night) {
+        <small class="found">"You worked out {name} on {calendar.full_name(night)}."</small>
+      } else {
+        <small>"You never worked out {name}."</small>
+      }
     }
   </section>
+}
+
+// What she needed from one part, beside the detail that her story had there.
+view Need(had: Detail, trouble: Trouble) {
+  progress = retelling.progress(had, trouble)
+
+  <div data-progress={progress}>
+    <dt>{parent.label(boldest(trouble, had.part))}</dt>
+    <dd>
+      match progress {
+        :whole_way => "Her story had it."
+        :first_step => "Her story had its first step, “{parent.label(had)}”."
+        :neither => "Her story had neither it nor its first step."
+      }
+    </dd>
+  </div>
 }
