@@ -4,9 +4,9 @@
 import json
 import test_tabs { css, open_blank_tab }
 
-import ./browsing { last_said, open_game, press, store_game }
+import ./browsing { everybody, last_said, look_at_questions, open_game, press, store_game }
 import ./details { Detail, Trouble }
-import ./game { Game, Save }
+import ./game { Game, Move, Save }
 import ./retelling
 import ./script/nell
 import ./tale { Tale }
@@ -107,4 +107,37 @@ test "every suggestion is the last thing that she says at lights out on its nigh
   }
 
   expect shown == said(trouble, "suggested")
+}
+
+// The page wrote this before it had questions.
+const fifth_lights_out = `{"save":{"trouble":"guilty","moves":[{"tell":"fox"},{"tell":"sea"},{"tell":"dragon"},{"tell":"wicked"},{"tell":"hide"},{"tell":"dream"},"go_on","go_on","tell_the_rest","go_on","go_on","tell_the_rest","go_on","go_on","tell_the_rest","go_on","go_on","tell_the_rest","go_on"]}}`
+
+test "an old save at lights out has its past, with nobody known and every guess open"
+    with test_tabs {
+  tab = open_blank_tab()
+  tab.store(:local, "bookmark", fifth_lights_out)
+  tab.visit("/")
+  for character in ["Fox", "the Dragon"] {
+    expect look_at_questions(tab, ["Who is {character} like?"]) == everybody
+  }
+
+  tab.click("Notebook")
+  expect tab.texts(css(".notebook .nell, .notebook .you")) == [
+    "Nell: The Dragon had a thing on its desk that snowed. It hasn't now.",
+    "Nell: The Dragon thinks I'm one of the good ones.",
+    "Nell: Fox isn't allowed out at playtime this week. Nor is Sam. It's going round.",
+    "Nell: Tomorrow the bed could go where they grow umbrellas. In fields.",
+    "Nell: The Dragon has glasses on a string. It looks at everybody over the top, one at a time.",
+    "Nell: Fox didn't do anything, you know. Fox was only standing there.",
+  ]
+  tab.click("Who's who")
+  expect tab.count(css(".whos-who li")) == 12 and tab.count(css(".known, .whos-who s")) == 0
+}
+
+test "a finished old save has the same count, with the new morning" with test_tabs {
+  tab = open_game(:guilty, old_save(:guilty).moves + List.filled(8, Move.go_on))
+  expect tab.has_text(css(".needs"), "held 3 of") and tab.is_visible("She tells it her own way")
+  expect tab.texts(css(".needed dd")) == List.filled(3, Text("Her story had it."))
+  expect tab.texts(css(".who small"))
+    == ["You never worked out Sam.", "You never worked out Mr Bell."]
 }
