@@ -98,7 +98,10 @@ pub fn until_dark(night: Int) -> List<Move> {
 pub fn next_night(tab: BrowserTab, start: [Str] = []) {
   press(tab, "Good night, Nell")
   choose(tab, start)
-  press(tab, if start.is_empty() { "Tell it all like last time" } else { "Tell the rest like last time" })
+  press(
+    tab,
+    if start.is_empty() { "Tell it all like last time" } else { "Tell the rest like last time" },
+  )
   press(tab, "Turn out the light")
 }
 
@@ -113,7 +116,8 @@ pub fn ask(tab: BrowserTab, labels: [Str]) -> ignorable Text {
 pub fn look_at_questions(tab: BrowserTab, labels: [Str] = []) -> List<Text> {
   press(tab, "Ask her one thing")
   choose(tab, labels)
-  seen = tab.texts(css(".choice:not([disabled]) .label")) + tab.texts(css(".choice[disabled] small"))
+  seen =
+    tab.texts(css(".choice:not([disabled]) .label")) + tab.texts(css(".choice[disabled] small"))
   press(tab, "Never mind")
   seen
 }

@@ -75,6 +75,8 @@ pub fn first_step(trouble: Trouble, part: Part) -> Detail { in_grid(trouble, par
 pub fn boldest(trouble: Trouble, part: Part) -> Detail { in_grid(trouble, part, 2) }
 
 fn in_grid(trouble: Trouble, part: Part, boldness: Int) -> Detail {
+  claim result.part == part and result.theme == trouble and result.boldness == boldness
+
   Detail.all.first_where(it => it.part == part and it.theme == trouble and it.boldness == boldness)
     else panic("only a lesson's part has a grid")
 }

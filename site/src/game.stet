@@ -6,7 +6,7 @@ import ./beats { Beat, Correction, Idea }
 import ./calendar { Evening, Night }
 import ./cast { Cast }
 import ./details { Detail, Trouble, part_count }
-import ./questions { Question }
+import ./questions { Answer, Exchange, Question }
 import ./tale { Tale }
 import ./ideas
 
@@ -97,6 +97,15 @@ pub fn Game.play(edit self, move: Move) -> ignorable Bool {
   }
 
   claim if move == :go_on { identical(@tale, old @tale) }
+
+  // Asking records its one question, and leaves the light out for her answer. Nothing else does.
+  claim if result and move is :ask(question) {
+    @stage == :lights_out and @tale.beats == old @tale.beats and any answer: Answer {
+      @tale.exchanges == old @tale.exchanges + [Exchange { night: @night(), question, answer }]
+    }
+  } else {
+    @tale.exchanges == old @tale.exchanges
+  }
 
   // Telling the rest finishes tonight's story, and no more, with last night's details.
   claim if result and move == :tell_the_rest { @has_told_the_rest(old @tale) }
@@ -210,6 +219,11 @@ pub fn Game.idea(self, night: Night) -> Idea? {
 
 // An idea that you asked for is shown as her answer instead.
 pub fn Game.unasked_idea(self, night: Night) -> Idea? {
+  claim result is none or result == @idea(night)
+  claim if @idea(night) is some(idea) {
+    (result is none) == (questions.asked_on(@tale, night)?.answer == :suggests(idea.detail))
+  }
+
   if questions.asked_on(@tale, night)?.answer is some(:suggests(_)) { none } else { @idea(night) }
 }
 
@@ -234,6 +248,17 @@ pub proof fn ideas_are_shown_first(trouble: Trouble, moves: List<Move>) {
   }
 
   shown_by_lights_out(trouble, moves)
+}
+
+// A game records no question that isn't among the player's moves.
+pub proof fn questions_were_really_asked(trouble: Trouble, moves: [Move]) {
+  claim every exchange in replayed(trouble, moves).tale.exchanges {
+    moves.has(:ask(exchange.question))
+  }
+
+  if moves.size > 0 {
+    questions_were_really_asked(trouble, moves[..moves.size - 1])
+  }
 }
 
 // However a game goes on, all that was said at an earlier point of it still stands.

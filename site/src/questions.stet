@@ -35,11 +35,28 @@ pub type Obstacle =
   | strangers_in(Topic)
 
 pub fn asked_on(tale: Tale, night: Int) -> Exchange? {
+  claim every exchange: Exchange {
+    (result == exchange) == (tale.exchanges.has(exchange) and exchange.night == night)
+  }
+
   tale.exchanges.first_where(it => it.night == night)
+}
+
+spec fn Exchange.admits(self, character: Character) -> Bool {
+  @answer == :yes and @question is :guess(guessed, _) and guessed == character
+}
+
+spec fn has_admitted(tale: Tale, character: Character) -> Bool {
+  any exchange in tale.exchanges { exchange.admits(character) }
 }
 
 // The night on which you worked out who this character is.
 pub fn known_on(tale: Tale, character: Character) -> Night? {
+  claim (result is not none) == has_admitted(tale, character)
+  claim if result is some(night) {
+    any exchange in tale.exchanges { exchange.night == night and exchange.admits(character) }
+  }
+
   right_guess = Question.guess(character, stand_in(tale.trouble, character))
   tale.exchanges.first_where(it => it.question == right_guess)?.night
 }
@@ -47,11 +64,34 @@ pub fn known_on(tale: Tale, character: Character) -> Night? {
 pub fn is_known(tale: Tale, character: Character) -> Bool { known_on(tale, character) is not none }
 
 pub fn is_crossed_out(tale: Tale, character: Character, person: Person) -> Bool {
+  // You're never led to rule out the right person.
+  claim if result { person != stand_in(tale.trouble, character) }
+
   tale.exchanges.any(it => it.question == :guess(character, person) and it.answer == :no)
+}
+
+// The rules as README.md gives them.
+pub spec fn is_open(tale: Tale, night: Night, question: Question) -> Bool {
+  will_talk = night <= 12
+    and not ideas.has_turned_away(tale.beats_of(night))
+    and every it in tale.exchanges {
+      it.night != night and not (it.night == night - 1 and it.answer == :no)
+    }
+
+  will_talk and match question {
+    :guess(character, _) => not has_admitted(tale, character)
+      and every it in tale.exchanges { it.question != question }
+    :opinion(topic) => calendar.day(tale.trouble, night).mood != :hard
+      and (topic == :rescue or has_admitted(tale, :danger))
+      and (topic == :reason or has_admitted(tale, :companion))
+      and every idea in tale.ideas { idea.night != night }
+  }
 }
 
 // Returns none if the question is open. The tale ends with the whole of this night's story.
 pub fn obstacle(tale: Tale, night: Night, question: Question) -> Obstacle? {
+  claim (result is none) == is_open(tale, night, question)
+
   if night > last_night_for_asking { return :too_late }
   if ideas.has_turned_away(tale.beats_of(night)) { return :turned_away }
   if tale.exchanges.any(it => it.night == night - 1 and it.answer == :no) {
@@ -81,7 +121,31 @@ table needs(topic: Topic, character: Character) -> Bool {
   _       | _          => false
 }
 
+// How far that night's version of a part went toward what she needs, from 0 to 2.
+spec fn reached(tale: Tale, night: Int, part: Part) -> Int {
+  told = tale.beats.get((night - 1) * part_count + Int(part))?.line.detail else return 0
+  if told.theme == tale.trouble { told.boldness } else { 0 }
+}
+
+spec fn is_her_opinion(reply: Answer, tale: Tale, night: Night, part: Part) -> Bool {
+  so_far = reached(tale, night, part)
+  if so_far == 2 { return reply == :right_as_it_is }
+  if so_far == 1 and (night < 7 or reached(tale, night - 1, part) != 1) {
+    return reply == :hear_it_again
+  }
+
+  wish = match reply {
+    :reminds(idea) if tale.ideas.has(idea) => idea.detail
+    :suggests(detail) if not tale.has_suggested(detail) => detail
+    else => return false
+  }
+
+  wish.part == part and wish.theme == tale.trouble and wish.boldness == so_far + 1
+}
+
 pub fn answer(tale: Tale, night: Night, question: Question) -> Answer {
+  claim if question is :opinion(topic) { is_her_opinion(result, tale, night, topic.part) }
+
   match question {
     :guess(character, person) if stand_in(tale.trouble, character) == person => :yes
     :guess(_, _) => :no

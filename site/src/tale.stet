@@ -4,6 +4,7 @@ import ./calendar { Night, your_nights }
 import ./cast { Cast }
 import ./details { Detail, Part, Trouble, is_small_change, part_count }
 import ./ideas
+import ./people { stand_in }
 import ./questions { Exchange, Question }
 import ./script/nell
 import ./script/parent
@@ -66,6 +67,28 @@ pub type Tale {
   claim every i, idea in @ideas {
     (idea.detail == ideas.her_place(@trouble) or idea.detail.speaks_to(@trouble))
       and every j in 0..i { @ideas[j].detail != idea.detail }
+  }
+  // There's at most one question a night, after its story, and none on the night after a no.
+  claim every i, exchange in @exchanges {
+    exchange.night <= 12 and exchange.night * part_count <= @beats.size and every j in 0..i {
+      @exchanges[j].night + (if @exchanges[j].answer == :no { 1 } else { 0 }) < exchange.night
+    }
+  }
+  // She says yes just to a right guess, and no just to a wrong one.
+  claim every exchange in @exchanges {
+    match exchange.question {
+      :guess(character, person) => exchange.answer
+        == if person == stand_in(@trouble, character) { :yes } else { :no }
+      :opinion(_) => exchange.answer is not :yes | :no
+    }
+  }
+  // What she suggests when asked is that night's idea, and she only reminds you of a real one.
+  claim every exchange in @exchanges {
+    match exchange.answer {
+      :suggests(detail) => @ideas.has(Idea { night: exchange.night, detail })
+      :reminds(idea) => @ideas.has(idea) and idea.night < exchange.night
+      else => true
+    }
   }
   // Nothing that's been said is ever altered or taken back.
   claim every method { @continues(old self) }
@@ -165,7 +188,7 @@ pub fn Tale.tell(edit self, detail: Detail) -> ignorable Bool {
 
   // What's been told stays told, so that a quotation can't be made true after the event.
   claim if result { @beats == old @beats + [(old self).answer(detail)] }
-  claim @trouble == old @trouble
+  claim @trouble == old @trouble and @exchanges == old @exchanges
 
   // She has an idea only at the end of a story, and only one, so the page can always show it.
   claim @ideas == old @ideas
@@ -244,12 +267,35 @@ fn Tale.first_telling_of(self, last: Line) -> Line {
 }
 
 pub fn Tale.can_ask(self, question: Question) -> Bool {
+  claim result
+    == (@beats.size > 0
+      and @beats.size % part_count == 0
+      and questions.is_open(self, @beats.size / part_count, question))
+
   if @beats.is_empty() or @beats.size % part_count != 0 { return false }
   questions.obstacle(self, @beats.size / part_count, question) is none
 }
 
 // Asks her something after tonight's story. It does nothing, and returns false, if that's closed.
 pub fn Tale.ask(edit self, question: Question) -> ignorable Bool {
+  claim result == (old self).can_ask(question)
+  claim if not result { identical(self, old self) }
+
+  // Her hearts are counted from the lines alone, so asking can't change them.
+  claim @beats == old @beats
+
+  // It records just that question with her answer, and adds an idea only if that's her answer.
+  claim if result {
+    tonight = @beats.size / part_count
+    reply = questions.answer(old self, tonight, question)
+    @exchanges == old @exchanges + [Exchange { night: tonight, question, answer: reply }]
+      and if reply is :suggests(detail) {
+        @ideas == old @ideas + [Idea { night: tonight, detail }]
+      } else {
+        @ideas == old @ideas
+      }
+  }
+
   if not @can_ask(question) { return false }
   night = @beats.size / part_count
   answer = questions.answer(self, night, question)
