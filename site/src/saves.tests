@@ -4,7 +4,10 @@
 import json
 import test_tabs { css, open_blank_tab }
 
-import ./browsing { everybody, last_said, look_at_questions, open_game, press, store_game }
+import ./browsing {
+  ask, everybody, last_said, look_at_questions, next_night, open_game, press, store_game,
+  until_dark,
+}
 import ./details { Detail, Trouble }
 import ./game { Game, Move, Save }
 import ./retelling
@@ -140,4 +143,18 @@ test "a finished old save has the same count, with the new morning" with test_ta
   expect tab.texts(css(".needed dd")) == List.filled(3, Text("Her story had it."))
   expect tab.texts(css(".who small"))
     == ["You never worked out Sam.", "You never worked out Mr Bell."]
+}
+
+test "questions are saved as moves, and her answers are the same after a reload" with test_tabs {
+  tab = open_game(:guilty, until_dark(1))
+  ask(tab, ["Who is the Dragon like?", "Mr Bell"])
+  next_night(tab)
+  ask(tab, ["The reason"])
+  stored = tab.stored(:local, "bookmark") else panic("nothing is saved")
+  expect stored.ends_with(
+    `{"ask":{"guess":["danger","mr_bell"]}},"go_on","tell_the_rest","go_on",{"ask":{"opinion":"reason"}}]}}`
+  )
+  before = tab.screen()
+  tab.reload()
+  expect tab.screen() == before
 }
