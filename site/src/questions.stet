@@ -73,7 +73,7 @@ pub fn is_crossed_out(tale: Tale, character: Character, person: Person) -> Bool 
 // The rules as README.md gives them.
 pub spec fn is_open(tale: Tale, night: Night, question: Question) -> Bool {
   will_talk = night <= 12
-    and not ideas.has_turned_away(tale.beats_of(night))
+    and tale.beats.count(beat => beat.line.night == night and beat.reply is :corrects(_)) < 2
     and every it in tale.exchanges {
       it.night != night and not (it.night == night - 1 and it.answer == :no)
     }
