@@ -38,7 +38,7 @@ She suggests nothing after a hard day. If she has corrected you twice that night
 *A guess* asks whether the companion, or the danger, is a bit like Callum, Marnie, Mr Bell, Priya, Sam or Theo. Each has the same few words in every game. She says yes just if it's right.
 
 - If it's right, she half admits it. That character is then known, even if Fox becomes Bear, and can't be guessed again.
-- If it's wrong, she says no, with no hint of who it is. That name is crossed out for that character alone.
+- If it's wrong, she says no, with no hint of who it is. That name is crossed out for that character alone, and can't be tried for it again. Someone who's known to be one character can still be guessed for the other.
 
 *Her opinion* is about the reason, which needs the danger known, the rescue, which needs the companion, or the ending, which needs both. It's closed after a hard day, or if she has made a suggestion tonight. She goes by tonight's told version:
 
@@ -71,6 +71,7 @@ She may suggest a detail that you told and dropped, even with "I thought of that
 **A saved game opens where it was,** with the same lines, answers, suggestions, questions and credits. A game with no questions goes just as it did before you could ask any.
 
 - A save needs no version yet. Whoever first changes a number, a day or a line must keep the past of games under way.
+- Once a game has a question in it, a page from before there were questions can't read its save.
 - Two tabs that save in the same instant may lose one move.
 - If a save can't be read, the welcome says, "Your saved game couldn't be read, so this will be a new one." It says so on every visit until you begin a game, and never to someone with no save. The damaged text is left alone until then, when it's moved to the storage key `bookmark.unread`.
 
@@ -91,16 +92,23 @@ These hold for every way of playing, and for any list of moves in a save.
 - A change counts as her idea just if she has suggested it, and otherwise it's small or big as above. The earlier changes that count against it are tonight's, whether she accepted or stopped them.
 - More attachment never makes her readier to accept, and a better mood never makes her less ready. After a hard day, she won't give up a detail with four hearts or more, except for an idea of her own. After a good day she'll take a small change that's the night's first, unless she's clinging to that part or it has all five hearts.
 
+**Your questions** (questions.stet, tale.stet, game.stet)
+
+- A question is open just when the rules above say so. There's at most one a night, and none after night 12 or on the night after a no.
+- She says yes just to a right guess, and no just to a wrong one. A character is known just if she has said yes about it, and the night that's given is one on which she did. The right person is never crossed out.
+- Her opinion is the one that the rules above give. A new wish becomes that night's idea, and a reminder is of an idea that she really had, on that earlier night.
+- Asking records that one question with her answer, under that night, and leaves the light out. It changes no line, and so no hearts, and it adds no idea but one that she answers with. No other move records a question, so a game has none that isn't among your moves.
+
 **Moves and saves** (game.stet, app.stet)
 
-- A move is made just if it's one that's open at that point, and a refused move changes nothing. No move alters or removes a line or an idea.
+- A move is made just if it's one that's open at that point, and a refused move changes nothing. No move alters or removes a line, an idea, a question or an answer.
 - Choosing a detail adds one line, and going on adds none. Telling the rest finishes that night like last time.
 - Loading a save gives the game that its moves make, one after another, so all that was said at an earlier point still stands.
 - A move is added to a save just if it's open and the save is the one that the player was looking at. Nothing writes the save but making a move and beginning a new game.
 
 **Her ideas and her story** (tale.stet, game.stet, retelling.stet, wall.stet)
 
-- She has at most one idea a night. It's her own place or touches her trouble, it's one that she hasn't had before, and the script has words for it.
+- She has at most one idea a night, asked or not. It's her own place or touches her trouble, it's one that she hasn't had before, and the script has words for it.
 - She doesn't tell her story until you've had all thirteen nights. By then, for each of her ideas, the game has stopped at lights out with that as the idea to show.
 - Her story has all six parts, and each is a detail that you told or she suggested, on the night that's given as its source. For one of yours, that's the first night you told it.
 - A detail is credited as her own idea just if you hadn't told it by that night, and never to a night after she had suggested it.
@@ -109,16 +117,19 @@ These hold for every way of playing, and for any list of moves in a save.
 
 ### Where the proofs stop
 
-- **At the screen.** They're about the game that the views are given. That the views draw its lines, quotations and ideas is only tested. So is that play.stet passes the right save, and that beginning again forgets only the game that the player was asked about.
-- **At the script and the calendar.** The claims read the same tables of lines, details and days as the code does, and fill in blanks with the same function. What's in those tables, and that the right name goes in each blank, is only tested.
+- **At the screen.** They're about the game that the views are given. That the views draw its lines, quotations, ideas, questions and answers is only tested. So is that play.stet passes the right save, and that beginning again forgets only the game that the player was asked about.
+- **At the script and the calendar.** The claims read the same tables of lines, details, days and who stands for whom as the code does, and fill in blanks with the same function. What's in those tables, and that the right name goes in each blank, is only tested.
 - **At one version of the page.** A save holds moves and not their results, so no proof says that a later version replays it alike. Changing a number in the strain, the room or the hearts breaks a claim, and the tests below hold the rest.
 - **At the browser's storage.** A save that's edited by hand is replayed by the rules, but nobody need have seen its moves. Nothing locks it against another tab. A browser that's killed can lose its last minute of moves.
-- **At calls that return.** Nothing proves that the page never panics. Some indexes, ranges and sums are checked at run time, mostly in the drawings and the views. So are that a night has had at most six changes, and that her story is only asked for after a whole night. A save's shape is checked when it's read.
+- **At calls that return.** Nothing proves that the page never panics. Some indexes, ranges and sums are checked at run time, mostly in the drawings and the views. So are that a night has had at most six changes, that her story and her opinions are only asked for after a whole night, and that a part has the detail that she wishes for. A save's shape is checked when it's read.
 
 ## What's only tested
 
 - That saved games keep their past. saves.tests replays a whole old save for each trouble, with accepted and stopped changes, and compares its words, quotations, suggestions and last story with what's recorded in golden/. Between them they have every line and every suggestion. model.tests has its own copy of every number and every day, and plays random games against the real rules. **If a change fails either one, it would rewrite games that are under way,** so keep the old rules for those saves, and don't just update the test.
 - Which bolder details are on offer, when she makes a suggestion and which it is, and how she breaks a tie for her story. The model covers these too.
+- The words of your questions and her answers, that they keep their own night's characters, and which reason is given for a closed question. script/asking.tests checks that her no is the same whoever it really is, and that each person's few words match a whisper. The model also plays random games with questions, and inquiries.tests plays four whole ones on the page. That a half admission isn't a confession was checked by eye.
+- That a game with no questions goes as it did before, by the old saves and the model.
+- That a wrong name is crossed out for that character alone, and all that the morning says of her three needs.
 - That she quotes the first night on which you used those words.
 - That her words come from what was said. her_telling.tests checks each word of every line that she can tell, for a detail that you told and for one that she only suggested. hearing.tests lists the asides, small words and rewordings that it allows her.
 - That what she took from the story leans on no untold line. lessons.tests holds each lesson and confession against all 39 lines. Unless she's sure to have heard it, it may share no telling word with one, whatever its ending, and no three words in a row. The test lists the phrases that do so by chance and stand alone, such as "Mr Bell isn't hunting for me". It can't see a borrowing that's put in wholly different words.
@@ -135,7 +146,7 @@ All of this is in site/src, and it gives the story away.
 
 | | |
 |-|-|
-| details, temper, beats, tale, ideas, retelling, game | The rules, in the order to read them |
+| details, temper, beats, tale, ideas, people, questions, retelling, game | The rules, in the order to read them |
 | proofs/ | Lemmas for the claims in tale and game |
 | calendar, days/ | What happens on each day of each trouble |
 | cast, script/ | The story's words, and Nell's |
