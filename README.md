@@ -6,7 +6,7 @@ Something is wrong at school, and Nell, who is six, won't say what. For thirteen
     stet test           # needs Node 22.15 or later, and Chromium
     stet release        # writes the site to site/dist
 
-Each night, pick one way to tell each of the story's six parts. At lights out you may ask her one thing. The notebook has her remarks, your questions, who's who, every past telling and some advice. The game is saved in the browser after each move. If another tab has played on, a click in a tab that's behind only brings it up to date. So does saying yes to a "Start over?" that was asked before then. There are three different troubles, and what helps with one is the wrong lesson for another.
+Each night, pick one way to tell each of the story's six parts. Before the first line you may give Fox, Bear or Owl a name, and at lights out you may ask her one thing. The notebook has her remarks, your questions, who's who, every past telling and some advice. The game is saved in the browser after each move. If another tab has played on, a click in a tab that's behind only brings it up to date. So does saying yes to a "Start over?" that was asked before then. There are three different troubles, and what helps with one is the wrong lesson for another.
 
 It's written in Stet, whose pages are experimental. It has only been tried in Chromium.
 
@@ -50,6 +50,21 @@ If she has already suggested her wish, she reminds you, naming that night, and n
 
 **The notebook shows only questions that you asked and answers that she gave,** each under its night, as worded then. Its "Who's who" shows what's known and what's crossed out.
 
+**You may name Fox, Bear or Owl,** before the first line of each of your thirteen nights. You can give a name, change it or clear it, for as many of them as you like, or back out. The danger can't be named.
+
+- From then on the name stands in for the word "Fox", "Bear" or "Owl": in your lines, the choices, whatever Nell says, your questions, the notebook and the morning. It stays with its own animal when another takes over. Clearing it brings back the usual word.
+- The chalk still shows that animal. A screen reader is told both, as in "Pickle the fox".
+- What was said before keeps its words. That goes for earlier nights in the notebook, for a line or a suggestion that she quotes, and for that night's greeting, which comes before you can name anyone.
+- A name isn't a change to the story. It's the same Fox with the same hearts, she doesn't object, and it uses none of the night's room.
+- Names change none of her decisions. With or without them, the same choices and questions get the same changes accepted and stopped, the same ideas, and the same details in her story.
+- Names are saved with the game, and a new game has none.
+
+Spaces at a name's ends are dropped, and the rest is shown as typed. A name that breaks one of these rules is refused with a sentence that says why, and nothing changes.
+
+- It has 1 to 12 characters, and begins with a letter. A letter and its accents are one character, however they were typed.
+- It has only letters, in any alphabet and with or without accents, spaces, hyphens, and straight or curly apostrophes.
+- Ignoring case, it isn't Nell, one of the six people at school, or either other animal's name or usual word.
+
 **Her final telling uses only details from your tellings, or ones that she has suggested aloud.** For each part she takes the told version with the most hearts, unless she has suggested a bolder one. The page says where each came from. It's her own idea only if she suggested it before you told it.
 
 She may suggest a detail that you told and dropped, even with "I thought of that myself". It's offered and weighed as her idea, and the last night says that she asked for it back.
@@ -68,10 +83,10 @@ She may suggest a detail that you told and dropped, even with "I thought of that
 
 **The morning says what you found, and what she needed.** For each character, it gives the night on which you worked it out, or says that you never did. It names the three things that she needed, and says whether her story had each, had its first step, or had neither. Each of those has its own sentence at the gate, but only the thing itself adds to the count and the title.
 
-**A saved game opens where it was,** with the same lines, answers, suggestions, questions and credits. A game with no questions goes just as it did before you could ask any.
+**A saved game opens where it was,** with the same lines, answers, suggestions, questions, names and credits. A game with no questions goes just as it did before you could ask any, and likewise a game with no names.
 
 - A save needs no version yet. Whoever first changes a number, a day or a line must keep the past of games under way.
-- Once a game has a question in it, a page from before there were questions can't read its save.
+- Once a game has a question in it, a page from before there were questions can't read its save. The same goes for a name, even one that's been cleared.
 - Two tabs that save in the same instant may lose one move.
 - If a save can't be read, the welcome says, "Your saved game couldn't be read, so this will be a new one." It says so on every visit until you begin a game, and never to someone with no save. The damaged text is left alone until then, when it's moved to the storage key `bookmark.unread`.
 
