@@ -1,0 +1,110 @@
+// What Fox, Bear and Owl are called. The script has a blank for each: [fox], [bear] and [owl].
+import unicode
+
+import ./people { Person }
+
+pub const max_characters = 12
+
+pub table Animal | usual_word: Str {
+  fox            | "Fox"
+  bear           | "Bear"
+  owl            | "Owl"
+}
+
+// Why a name is refused.
+pub type Refusal =
+  | empty
+  | too_long
+  | bad_start
+  | bad_character
+  | is_nell
+  | at_school(Person)
+  | usual_word_for(Animal)
+  | name_of(Animal)
+
+// The word that each animal goes by. One that has no name goes by its usual word, so to clear a
+// name is to give that word back.
+pub type Names { fox: Text, bear: Text, owl: Text }
+
+pub fn Names.new() -> Names {
+  Names { fox: Animal.fox.usual_word, bear: Animal.bear.usual_word, owl: Animal.owl.usual_word }
+}
+
+pub fn Names.word_for(self, animal: Animal) -> Str {
+  match animal {
+    :fox => @fox
+    :bear => @bear
+    :owl => @owl
+  }
+}
+
+pub fn Names.is_named(self, animal: Animal) -> Bool { @word_for(animal) != animal.usual_word }
+
+// No name has a bracket in it, so none can be taken for a blank.
+pub fn Names.fill(self, script: Str) -> Text {
+  script.replace("[fox]", @fox).replace("[bear]", @bear).replace("[owl]", @owl)
+}
+
+// Returns false, and does nothing, if the name is refused.
+pub fn Names.give(edit self, animal: Animal, typed: Str) -> Bool {
+  if @refusal(animal, typed) is not none { return false }
+  name = unicode.trim(typed)
+  match animal {
+    :fox => @fox = name
+    :bear => @bear = name
+    :owl => @owl = name
+  }
+
+  true
+}
+
+// Returns none if this animal can have that name.
+pub fn Names.refusal(self, animal: Animal, typed: Str) -> Refusal? {
+  name = unicode.trim(typed)
+  if misspelling(name) is some(found) { return found }
+  if is_same(name, "Nell") { return :is_nell }
+  for person in Person.all {
+    if is_same(name, people.name(person)) { return :at_school(person) }
+  }
+
+  for other in Animal.all {
+    if other == animal { continue }
+    if is_same(name, other.usual_word) { return :usual_word_for(other) }
+    if is_same(name, @word_for(other)) { return :name_of(other) }
+  }
+
+  none
+}
+
+fn is_same(a: Str, b: Str) -> Bool { unicode.name_key(a) == unicode.name_key(b) }
+
+fn misspelling(name: Str) -> Refusal? {
+  if name.is_empty() { return :empty }
+  var count = 0
+  for character in unicode.graphemes(name) {
+    if not is_letter(character) {
+      if count == 0 { return :bad_start }
+      if character is not " " | "-" | "'" | "’" | "‘" { return :bad_character }
+    }
+
+    count += 1
+  }
+
+  if count > max_characters { :too_long } else { none }
+}
+
+// A keyboard may type a letter's accents after it. Unicode also has letters and accents that can't
+// be seen, with which a name could be blank, or pass for Nell's.
+fn is_letter(character: Str) -> Bool {
+  var has_letter = false
+  for code in character.chars {
+    is_accent = has_letter and unicode.mark_category(code) is some(:nonspacing_mark | :spacing_mark)
+    if unicode.is_default_ignorable(code) or not (unicode.is_letter(code) or is_accent) {
+      return false
+    }
+
+    has_letter = true
+  }
+
+  has_letter
+}
