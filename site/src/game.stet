@@ -6,6 +6,7 @@ import ./beats { Beat, Correction, Idea }
 import ./calendar { Evening, Night }
 import ./cast { Cast }
 import ./details { Detail, Trouble, part_count }
+import ./names { Animal, Names }
 import ./questions { Answer, Exchange, Question }
 import ./tale { Tale }
 import ./ideas
@@ -15,7 +16,7 @@ part proofs/game
 // While `listening`, she has told that many parts of her own story. `talking` comes after it.
 pub type Stage = telling | interrupted | told | lights_out | listening(Int) | talking | morning
 
-pub type Move = tell(Detail) | tell_the_rest | go_on | ask(Question)
+pub type Move = tell(Detail) | tell_the_rest | go_on | ask(Question) | name(Animal, Text)
 
 pub data Save { trouble: Trouble, moves: List<Move> = [] }
 pub Save is Json
@@ -52,6 +53,9 @@ spec fn Game.can_make(self, move: Move) -> Bool {
     :tell_the_rest => @stage == :telling and @tale.beats.size >= part_count
     :go_on => @stage is not :telling | :morning
     :ask(question) => @stage == :lights_out and @tale.can_ask(question)
+    :name(animal, typed) => @stage == :telling
+      and @tale.beats.size % part_count == 0
+      and @names().refusal(animal, typed) is none
   }
 }
 
@@ -115,6 +119,7 @@ pub fn Game.play(edit self, move: Move) -> ignorable Bool {
     :tell_the_rest => @tell_the_rest()
     :go_on => @go_on()
     :ask(question) => @stage == :lights_out and @tale.ask(question)
+    :name(animal, typed) => @stage == :telling and @tale.name(animal, typed)
   }
 }
 
@@ -187,6 +192,8 @@ pub fn Game.evening(self) -> Evening { calendar.evening(@tale.trouble, @night())
 pub fn Game.tonight(self) -> List<Beat> { @tale.beats_of(@night()) }
 
 pub fn Game.cast(self) -> Cast { @tale.cast_on(@night()) }
+
+pub fn Game.names(self) -> Names { @tale.names_on(@night()) }
 
 // The correction that she's making at this moment.
 pub fn Game.interruption(self) -> Correction? {

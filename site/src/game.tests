@@ -78,3 +78,21 @@ test "a question is a move only while the light is out, and leaves it out" {
   game.play(:go_on)
   expect game.play(guess) and game.stage == :lights_out and game.night() == 2
 }
+
+test "a name is a move only before the first line of one of your nights" {
+  var game = Game.load(Save { trouble: :guilty }), open_on = List<Int>()
+  first_nights = nights(1) + [:tell(:bear), :go_on]
+  for move in first_nights + nights(13)[8..] + List.filled(8, Move.go_on) {
+    expect game.play(move)
+    if game.allows(:name(:fox, "Pickle")) { open_on.push(game.night()) }
+  }
+
+  expect open_on == List.filled_by(12, i => i + 2) and game.stage == :morning
+}
+
+test "a refused name in a save is passed over" {
+  moves: List<Move> = [:name(:fox, " Pickle "), :name(:fox, "[danger]"), :name(:owl, "pickle")]
+  game = Game.load(Save { trouble: :guilty, moves })
+  expect game == Game.load(Save { trouble: :guilty, moves: [:name(:fox, "Pickle")] })
+  expect game.names().fill("[fox] [bear] [owl]") == "Pickle Bear Owl"
+}

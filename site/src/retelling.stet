@@ -1,6 +1,6 @@
 // The story that Nell tells on the last night.
 import ./beats { Idea, Line, attachment }
-import ./calendar { Night }
+import ./calendar { Night, her_night }
 import ./cast { Cast }
 import ./details { Detail, Part, Trouble, part_count }
 import ./tale { Tale }
@@ -147,4 +147,6 @@ pub fn needs_met(story: [Piece], trouble: Trouble) -> Int {
 // Whether she can say outright what's wrong.
 pub fn confides(story: [Piece], trouble: Trouble) -> Bool { needs_met(story, trouble) >= 1 }
 
-pub fn cast_of(story: [Piece]) -> Cast { Cast.of(story.map(piece => piece.detail)) }
+pub fn her_cast(tale: Tale) -> Cast {
+  Cast.of(her_story(tale).map(piece => piece.detail), tale.names_on(her_night))
+}

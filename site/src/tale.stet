@@ -1,9 +1,10 @@
 // The story as it has been told so far. Only this file can add to it.
 import ./beats { Beat, Correction, Idea, Line, Reply, attachment }
 import ./calendar { Night, your_nights }
-import ./cast { Cast }
+import ./cast { Cast, has_characters }
 import ./details { Detail, Part, Trouble, is_small_change, part_count }
 import ./ideas
+import ./names { Animal, Names }
 import ./people { stand_in }
 import ./questions { Exchange, Question }
 import ./script/nell
@@ -17,11 +18,15 @@ pub const all_beats = your_nights * part_count
 // The boldest details don't occur to you until you've been listening to her for most of a week.
 pub const first_bold_night = 7
 
+// What the animals are called from the first line of that night on.
+pub data Naming { night: Night, names: Names }
+
 pub type Tale {
   pub readonly trouble: Trouble,
   pub readonly beats: List<Beat>,
   pub readonly ideas: List<Idea>,
   pub readonly exchanges: List<Exchange>,
+  pub readonly namings: List<Naming>,
 } where beats.size <= all_beats
   // Every night has each of the parts once, in order.
   claim every i, beat in @beats {
@@ -47,12 +52,16 @@ pub type Tale {
     (@beats[i].line.detail != @beats[i - part_count].line.detail)
       == (@beats[i].reply is :accepts(_))
   }
-  // Each line is in the script's words for its detail, and names that night's own characters.
-  claim every i, beat in @beats { beat.line.words == words_at(@beats, i, beat.line.detail) }
+  // Each line is in the script's words for its detail, and names that night's own characters, as
+  // they were called that night.
+  claim every i, beat in @beats {
+    beat.line.words == words_at(@beats, i, beat.line.detail, @names_on(beat.line.night))
+  }
   // So is the line that she stopped, which was another way to tell that same part.
   claim every i, beat in @beats {
     if beat.reply is :corrects(correction) {
-      correction.tried.words == words_at(@beats, i, correction.tried.detail)
+      correction.tried.words
+          == words_at(@beats, i, correction.tried.detail, @names_on(beat.line.night))
         and correction.tried.night == beat.line.night
         and correction.tried.detail.part == beat.line.detail.part
         and correction.tried.detail != beat.line.detail
@@ -98,18 +107,21 @@ pub spec fn Tale.continues(self, earlier: Tale) -> Bool {
     and @beats.starts_with(earlier.beats)
     and @ideas.starts_with(earlier.ideas)
     and @exchanges.starts_with(earlier.exchanges)
+    and @namings.starts_with(earlier.namings)
 }
 
 // The words for a detail that's told as line `i`. A night's first line brings in its companion and
-// its third the danger, and only the lines after those have blanks.
-spec fn words_at(beats: [Beat], i: Int, detail: Detail) -> Str {
+// its third the danger, and only the lines after those have blanks for them.
+spec fn words_at(beats: [Beat], i: Int, detail: Detail, names: Names) -> Str {
   start = i - i % part_count
-  if i - start < 3 { return parent.line(detail) }
-  cast = Cast { companion: beats[start].line.detail, danger: beats[start + 2].line.detail }
+  if i - start < 3 { return names.fill(parent.line(detail)) }
+  cast = Cast { companion: beats[start].line.detail, danger: beats[start + 2].line.detail, names }
   cast.fill(parent.line(detail))
 }
 
-pub fn Tale.new(trouble: Trouble) -> Tale { Tale { trouble, beats: [], ideas: [], exchanges: [] } }
+pub fn Tale.new(trouble: Trouble) -> Tale {
+  Tale { trouble, beats: [], ideas: [], exchanges: [], namings: [] }
+}
 
 pub fn Tale.is_finished(self) -> Bool { @beats.size == all_beats }
 
@@ -128,7 +140,14 @@ pub fn Tale.last_time(self) -> Line? {
 
 // The characters as they stood when that night's story ended, or as they stand so far.
 pub fn Tale.cast_on(self, night: Int) -> Cast {
-  Cast.of(@beats.filter(beat => beat.line.night <= night).map(beat => beat.line.detail))
+  Cast.of(
+    @beats.filter(beat => beat.line.night <= night).map(beat => beat.line.detail),
+    @names_on(night),
+  )
+}
+
+pub fn Tale.names_on(self, night: Int) -> Names {
+  @namings.last_where(naming => naming.night <= night)?.names else Names()
 }
 
 // A line that she stopped doesn't count.
@@ -245,11 +264,11 @@ pub fn Tale.answer(self, detail: Detail) -> Beat {
 fn Tale.line_for(self, detail: Detail) -> Line {
   proved require not @is_finished() and detail.part == @next_part()
   claim result.night == @next_night() and result.detail == detail
-  claim result.words == words_at(@beats, @beats.size, detail)
+  claim result.words == words_at(@beats, @beats.size, detail, @names_on(@next_night()))
 
   night = @next_night()
   if Int(detail.part) < 3 {
-    proof opening_has_no_blanks(detail, @cast_on(night))
+    proof opening_has_no_characters(detail, @cast_on(night))
   } else {
     proof cast_so_far(self)
   }
@@ -301,5 +320,17 @@ pub fn Tale.ask(edit self, question: Question) -> ignorable Bool {
   answer = questions.answer(self, night, question)
   if answer is :suggests(wish) { @ideas.push(Idea { night, detail: wish }) }
   @exchanges.push(Exchange { night, question, answer })
+  true
+}
+
+// Names are given before a night's first line, so that an animal has one name all through a story.
+pub fn Tale.is_time_for_names(self) -> Bool { not @is_finished() and @next_part() == :companion }
+
+// It does nothing, and returns false, if it isn't the time for it or the name is refused.
+pub fn Tale.name(edit self, animal: Animal, typed: Str) -> ignorable Bool {
+  night = @next_night()
+  var names = @names_on(night)
+  if not @is_time_for_names() or not names.give(animal, typed) { return false }
+  @namings.push(Naming { night, names })
   true
 }

@@ -87,3 +87,19 @@ test "a quotation keeps the character that it was told with, though that has jus
   expect correction.quote.words.contains("until the Dragon had gone by")
   expect tale.beats_of(3)[4].line.words.contains("until the Giant had gone by")
 }
+
+test "a name is in the lines from that night on, and a quotation keeps the one it was told with" {
+  var tale = settled(:guilty, 1)
+  expect tale.name(:fox, "Pickle")
+  tell_night(edit tale, [:bear])
+  for _ in 3..=4 { tell_night(edit tale, []) }
+  expect tale.name(:fox, "Pip") and tale.name(:owl, "Hoot")
+  tell_night(edit tale, [:owl])
+  start = "One night Nell's bed floated out of the window, with"
+  steering = "at the end of it, doing the steering."
+  expect [1, 2, 4, 5].map(night => tale.beats_of(night)[0].line.words)
+    == ["Fox", "Pickle", "Pickle", "Pip"].map(name => "{start} {name} {steering}")
+  expect corrections(tale).map(it => (Int(it.quote.night), it.quote.words))
+    == [(1, "{start} Fox {steering}"), (2, "{start} Pickle {steering}")]
+  expect corrections(tale)[1].tried.words == "{start} Hoot at the end of it, reading the map."
+}

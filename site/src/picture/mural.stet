@@ -2,6 +2,7 @@
 import ../details { Detail, Part }
 import ../script/parent
 import ../cast { Cast }
+import ../names { Names }
 import ../wall { Mark }
 import ./chalk { Shape, Solid, Stroke, star }
 import ./companions { Companion }
@@ -79,7 +80,7 @@ fn drawn_over(marks: [Mark], part: Part) -> Detail? {
 
 fn description(marks: [Mark]) -> Text {
   details = marks.filter(mark => mark.finish != :faint).map(mark => mark.detail)
-  labels = details.map(detail => Cast.of(details).fill(parent.label(detail)))
+  labels = details.map(detail => Cast.of(details, Names()).fill(parent.label(detail)))
   (["A flying bed, drawn in chalk"] + labels).join(". ") + "."
 }
 

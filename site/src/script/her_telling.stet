@@ -7,14 +7,14 @@ import ../tale { Tale }
 // went on to tell has all that you put in it.
 pub fn line(tale: Tale, detail: Detail) -> Text {
   script = if tale.has_told(detail) { from_your_line(detail) } else { from_her_idea(detail) }
-  retelling.cast_of(retelling.her_story(tale)).fill(script)
+  retelling.her_cast(tale).fill(script)
 }
 
 // Each of these has only what's in parent.line.
 table from_your_line(detail: Detail) -> Str {
-  :fox         => "Once upon a time it was me. And my bed went out the window, and Fox did the steering."
-  :bear        => "Once upon a time it was me. And my bed went out the window, and Bear made it go all tippy."
-  :owl         => "Once upon a time it was me. And my bed went out the window, and Owl had the map."
+  :fox         => "Once upon a time it was me. And my bed went out the window, and [fox] did the steering."
+  :bear        => "Once upon a time it was me. And my bed went out the window, and [bear] made it go all tippy."
+  :owl         => "Once upon a time it was me. And my bed went out the window, and [owl] had the map."
   :sea         => "And we went over the sea, and the whale did its spray."
   :forest      => "And we went over the forest, and it tickled."
   :rooftops    => "And we went over the roofs, and got warm toes."

@@ -34,9 +34,9 @@ table habit(part: Part) -> Str {
 
 // These are friendly, but they show that the detail is only a story to her.
 table remark(detail: Detail) -> Str {
-  :fox         => "Fox is good. Fox can have the cold end."
-  :bear        => "Bear has to sit in the middle, or we'll go round in circles."
-  :owl         => "Owl's allowed up late anyway."
+  :fox         => "[fox] is good. [fox] can have the cold end."
+  :bear        => "[bear] has to sit in the middle, or we'll go round in circles."
+  :owl         => "[owl]'s allowed up late anyway."
   :sea         => "Now the sheets are wet, and it wasn't me."
   :forest      => "Mind the pointy ones."
   :rooftops    => "I can see in everybody's bathrooms."

@@ -1,4 +1,5 @@
 // Your side of the story: what you can choose, and the words in which you then tell it.
+import ../cast
 import ../details { Detail, Part }
 
 pub table question(part: Part) -> Str {
@@ -21,9 +22,9 @@ pub table tip(night: Int) -> Str {
 }
 
 pub table label(detail: Detail) -> Str {
-  :fox         => "Fox"
-  :bear        => "Bear"
-  :owl         => "Owl"
+  :fox         => "[fox]"
+  :bear        => "[bear]"
+  :owl         => "[owl]"
   :sea         => "Over the sea"
   :forest      => "Over the forest"
   :rooftops    => "Over the rooftops"
@@ -63,9 +64,9 @@ pub table label(detail: Detail) -> Str {
 }
 
 pub table line(detail: Detail) -> Str {
-  :fox         => "One night Nell's bed floated out of the window, with Fox at the end of it, doing the steering."
-  :bear        => "One night Nell's bed floated out of the window, with Bear at the end of it, making it tip a bit."
-  :owl         => "One night Nell's bed floated out of the window, with Owl at the end of it, reading the map."
+  :fox         => "One night Nell's bed floated out of the window, with [fox] at the end of it, doing the steering."
+  :bear        => "One night Nell's bed floated out of the window, with [bear] at the end of it, making it tip a bit."
+  :owl         => "One night Nell's bed floated out of the window, with [owl] at the end of it, reading the map."
   :sea         => "They flew over the sea, so low that a whale blew spray on the sheets."
   :forest      => "They flew over the forest, so low that the pine trees tickled the mattress."
   :rooftops    => "They flew over the rooftops, and warmed their toes on the chimney smoke."
@@ -105,4 +106,4 @@ pub table line(detail: Detail) -> Str {
 }
 
 // The build works this out for the proof that a night's first lines don't depend on its characters.
-pub const without_blanks = Detail.all.filter(it => not line(it).has('['))
+pub const without_characters = Detail.all.filter(it => not cast.has_characters(line(it)))

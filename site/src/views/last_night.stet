@@ -31,6 +31,7 @@ fn provenance(piece: Piece) -> Text {
 pub view WhatSheTook(game: Game) {
   trouble = game.tale.trouble
   story = retelling.her_story(game.tale)
+  cast = retelling.her_cast(game.tale)
 
   <Aside text="She puts the chalk back in the tin. She says the next part to the wall."/>
   <Nell>
@@ -42,7 +43,7 @@ pub view WhatSheTook(game: Game) {
   </Nell>
   for i, piece in story key i {
     if not lesson_parts.has(piece.detail.part) { continue }
-    <h3 class="taken-from">{retelling.cast_of(story).fill(parent.label(piece.detail))}</h3>
+    <h3 class="taken-from">{cast.fill(parent.label(piece.detail))}</h3>
     <Nell>{lessons.lesson(piece.detail, trouble, game.tale.has_told(piece.detail))}</Nell>
   }
 }

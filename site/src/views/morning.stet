@@ -31,7 +31,7 @@ pub view Morning(game: Game) {
       <figcaption>"As she told it"</figcaption>
     </figure>
   </div>
-  <WhoWasWho cast={Cast.of(details)} tale={game.tale}/>
+  <WhoWasWho cast={retelling.her_cast(game.tale)} tale={game.tale}/>
   <p class="aside needs">
     "Her story held {needs_met} of the 3 things that she most needed to hear."
   </p>
