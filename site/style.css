@@ -175,6 +175,16 @@ button.primary:hover { background: #ffd592; }
 .back { flex: none; }
 s { text-decoration-color: var(--rose); }
 
+/* Giving a name. */
+
+.offer { flex: none; min-height: 1.75rem; margin-block: -0.25rem; margin-left: auto; color: var(--hush); font-size: 0.8rem; }
+dialog.naming { width: min(24rem, 100vw - 1.5rem); max-width: none; padding: 1rem; }
+.naming .choices { margin-block: 0.75rem; }
+.naming [aria-pressed=true] { border-color: var(--lamp); background: #463850; }
+.naming form { gap: 0.75rem; }
+.naming input { font: 1.15rem var(--font-story); }
+#complaint { color: var(--rose); font-size: 0.85rem; line-height: 1.3; }
+
 /* The notebook. */
 
 .tools { display: flex; margin-right: -0.5rem; }

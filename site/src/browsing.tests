@@ -128,3 +128,13 @@ pub fn why_nothing_is_open(tab: BrowserTab) -> Text {
 }
 
 pub const everybody: List<Text> = ["Callum", "Marnie", "Mr Bell", "Priya", "Sam", "Theo"]
+
+pub fn offered(tab: BrowserTab) -> List<Text> { tab.texts(css(".choice .label")) }
+
+// `animal` is "fox", "bear" or "owl".
+pub fn give_name(tab: BrowserTab, animal: Str, typed: Str) {
+  press(tab, "Give a name")
+  tab.click(css(".naming small", text: "the {animal}"))
+  tab.type("A name for the {animal}", typed)
+  press(tab, "Use this name")
+}

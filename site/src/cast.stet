@@ -1,7 +1,7 @@
 // The story's two characters can change from night to night, so everything that's said about them
 // is written with blanks: [companion], [danger], and [Danger] for the start of a sentence.
 import ./details { Detail }
-import ./names { Names }
+import ./names { Animal, Names }
 import ./people { Character }
 
 pub data Cast { companion: Detail = :fox, danger: Detail = :dragon, names: Names = Names() }
@@ -34,6 +34,10 @@ pub fn Cast.fill(self, script: Str) -> Text {
 
 pub fn has_characters(script: Str) -> Bool {
   script.contains("[companion]") or script.contains("[danger]") or script.contains("[Danger]")
+}
+
+pub fn Cast.animal(self) -> Animal {
+  Animal.from_name(@companion.name) else panic("only an animal is a companion")
 }
 
 pub fn Cast.mention(self, character: Character) -> Text { @fill("[{character.name}]") }

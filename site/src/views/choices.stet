@@ -8,6 +8,7 @@ import ../game { Game }
 import ../play
 import ../script/parent
 import ../temper { Day, Step }
+import ./naming { OfferToName }
 import ./speech { HeartRow }
 import ./transcript { verdict, weather }
 
@@ -18,6 +19,7 @@ pub view Choices(game: Game) {
 
   <div class="question">
     <h3 id="question">{game.cast().fill(parent.question(tale.next_part()))}</h3>
+    if tale.is_time_for_names() { <OfferToName game={game}/> }
     if last is some(usual) { <HeartRow hearts={attachment(tale.beats, usual)}/> }
   </div>
   <Outlook day={calendar.day(tale.trouble, game.night())} part={tale.next_part()}/>
