@@ -151,7 +151,7 @@ button.primary:hover { background: #ffd592; }
   color: var(--cream);
   font: 1rem/1.12 var(--font-story);
   text-align: center;
-  white-space: normal;
+  white-space: pre-wrap;
   transition: border-color 0.15s;
 }
 
@@ -176,6 +176,10 @@ button.primary:hover { background: #ffd592; }
 s { text-decoration-color: var(--rose); }
 
 /* Giving a name. */
+
+/* A name keeps the spaces that are inside it, and one that's too wide for its place is broken. */
+.bedside { white-space: pre-wrap; }
+.choice, .question h3 { overflow-wrap: anywhere; }
 
 .offer { flex: none; min-height: 1.75rem; margin-block: -0.25rem; margin-left: auto; color: var(--hush); font-size: 0.8rem; }
 dialog.naming { width: min(24rem, 100vw - 1.5rem); max-width: none; padding: 1rem; }

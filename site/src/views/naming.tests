@@ -1,6 +1,6 @@
 import test_tabs { BrowserTab, css, wait }
 
-import ../browsing { give_name, nights, offered, open_game, press, store_game }
+import ../browsing { choose, give_name, is_in_view, nights, offered, open_game, press, store_game }
 
 with test_tabs
 
@@ -99,4 +99,71 @@ test "the dialog closes if another tab tells the first line" {
   store_game(tab, :guilty, [:tell(:fox)])
   wait(400ms)
   expect tab.count(css(".naming")) == 0 and not tab.is_visible("Give a name")
+}
+
+// Each of these is on the screen, holds all of its words, and is clear of the others.
+fn expect_room_for(tab: BrowserTab, selectors: [Text]) {
+  expect not tab.overflows_horizontally(css("html"))
+  for i, selector in selectors {
+    expect is_in_view(tab, selector) and not tab.overflows_horizontally(css(selector))
+    a = tab.bounding_box(css(selector))
+    for b in selectors[..i].map(it => tab.bounding_box(css(it))) {
+      expect a.x >= b.x + b.width
+        or b.x >= a.x + a.width
+        or a.y >= b.y + b.height
+        or b.y >= a.y + a.height
+    }
+  }
+}
+
+// The selectors for the children of the one element that this finds.
+fn inside(tab: BrowserTab, parent: Str) -> List<Text> {
+  List.filled_by(tab.count(css("{parent} > *")), i => "{parent} > :nth-child({i + 1})")
+}
+
+fn expect_room_for_choices(tab: BrowserTab, within: Str = "footer") {
+  var parts = inside(tab, "{within} .question") + inside(tab, "{within} .choices:not(.pair)")
+  expect_room_for(tab, parts + inside(tab, "{within} .pair"))
+}
+
+test "the longest names fit a small phone, in the dialog, the choices and the questions" {
+  set_time_limit(2m)
+  long = each("Wolstenholme", "WWWWWWWWWWWW")
+  tab = open_game(:guilty, [])
+  tab.resize(360, 640)
+  give_name(tab, "fox", long)
+  press(tab, "Give a name")
+  expect try_name(tab, "R2D2") != ""
+  expect_room_for_choices(tab, within: ".naming")
+  expect_room_for(tab, ["input", "#complaint", ".naming .ask", ".naming .primary"])
+  press(tab, "Never mind")
+
+  for label in [
+    long,
+    "Over the sea",
+    "The Dragon",
+    "It's just wicked",
+    "She hides",
+    "It was all a dream",
+  ] {
+    expect_room_for_choices(tab)
+    choose(tab, [label])
+  }
+
+  for label in ["Turn out the light", "Ask her one thing"] { press(tab, label) }
+  for label in ["Who is {long} like?", "Sam"] {
+    expect_room_for_choices(tab)
+    expect is_in_view(tab, "#whisper", frame: ".words")
+    choose(tab, [label])
+  }
+
+  press(tab, "Good night, Nell")
+  expect tab.count(css("footer .question > *")) == 3
+  expect_room_for_choices(tab)
+}
+
+test "the spaces inside a name are shown as they were typed" {
+  tab = open_game(:guilty, [:name(:fox, "Big Ted"), :name(:bear, "Big   Ted")])
+  widths = [1, 2].map(it => tab.bounding_box(css(".choice:nth-child({it}) .label")).width)
+  expect widths[1] > widths[0] + 4.0
 }
