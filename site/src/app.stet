@@ -1,4 +1,5 @@
 import ./calendar { her_night }
+import ./names { Names }
 import ./picture/mural { ChalkFilter, Mural }
 import ./picture/room { Room }
 import ./play
@@ -17,7 +18,7 @@ view Page() {
     <div class="picture">
       <Room nell={play.current.map(game => pose.of(game)) else :listening}>
         <ChalkFilter is_by_nell={play.current?.night() == her_night}/>
-        <Mural marks={play.current.map(game => wall.marks(game)) else sample}/>
+        <Mural marks={play.current.map(game => wall.marks(game)) else sample} names={play.current?.names() else Names()}/>
       </Room>
     </div>
     <section class="bedside">

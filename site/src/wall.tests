@@ -39,3 +39,11 @@ test "the whole story is drawn, and the danger shrinks when she's braver" {
   expect tab.attribute(dragon, "transform") == "translate(610 236) scale(0.86)"
   expect on_the_wall(tab, "fresh") == ["fox", "sea", "dragon", "wicked", "peek", "dream"]
 }
+
+test "a named animal is drawn as before, and a screen reader is told its name and what it is" {
+  tab = open_game(:guilty, [:name(:fox, "Pickle"), :name(:owl, "Hoot")])
+  choose(tab, ["Pickle", "Over the sea", "The Dragon", "It wants Pickle"])
+  expect on_the_wall(tab, "fresh") == ["fox", "sea", "dragon", "greedy"]
+  expect tab.attribute(css(".mural"), "aria-label")
+    == "A flying bed, drawn in chalk. Pickle the fox. Over the sea. The Dragon. It wants Pickle."
+}

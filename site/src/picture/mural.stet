@@ -31,14 +31,14 @@ pub view ChalkFilter(is_by_nell: Bool) {
   </filter>
 }
 
-pub view Mural(marks: List<Mark>) {
+pub view Mural(marks: List<Mark>, names: Names) {
   look = dangers.expression(drawn_over(marks, :reason))
   rescue = drawn_over(marks, :rescue)
 
   // The braver she is, the smaller the danger gets.
   danger_size = 1.0 - 0.14 * F64(rescue?.boldness else 0)
 
-  <g class="mural" filter="url(#chalk)" role="img" aria-label={description(marks)}>
+  <g class="mural" filter="url(#chalk)" role="img" aria-label={description(marks, names)}>
     <Sky/>
     <Layer marks={marks} part={:place} at="translate(26 522)">
       view drawing(detail) { <Place detail={detail}/> }
@@ -69,8 +69,8 @@ pub view Mural(marks: List<Mark>) {
 }
 
 // A small copy of a night's wall.
-pub view Thumbnail(marks: List<Mark>) {
-  <svg class="thumbnail" viewBox="0 0 900 540"><Mural marks={marks}/></svg>
+pub view Thumbnail(marks: List<Mark>, names: Names) {
+  <svg class="thumbnail" viewBox="0 0 900 540"><Mural marks={marks} names={names}/></svg>
 }
 
 // The detail that has been drawn for this part tonight.
@@ -78,9 +78,16 @@ fn drawn_over(marks: [Mark], part: Part) -> Detail? {
   marks.first_where(mark => mark.detail.part == part and mark.finish != :faint)?.detail
 }
 
-fn description(marks: [Mark]) -> Text {
+// The chalk shows which animal a name belongs to, so this says it too.
+fn description(marks: [Mark], names: Names) -> Text {
   details = marks.filter(mark => mark.finish != :faint).map(mark => mark.detail)
-  labels = details.map(detail => Cast.of(details, Names()).fill(parent.label(detail)))
+  cast = Cast.of(details, names)
+  labels = details.map(detail => {
+    label = cast.fill(parent.label(detail))
+    is_name = detail.part == :companion and names.is_named(cast.animal())
+    if is_name { "{label} the {detail.name}" } else { label }
+  })
+
   (["A flying bed, drawn in chalk"] + labels).join(". ") + "."
 }
 
