@@ -6,6 +6,7 @@ import random
 import ./beats { Idea, Reply }
 import ./calendar
 import ./details { Detail, Part, Trouble }
+import ./names { Animal }
 import ./people { Character, Person }
 import ./questions { Exchange, Question, Topic }
 import ./retelling
@@ -39,6 +40,7 @@ table who(trouble: Trouble) -> Str {
   :guilty    => "sam mr_bell"
 }
 
+const usual_words: List<Text> = ["Fox", "Bear", "Owl"]
 const her_places: List<Detail> = [:socks, :jellies, :umbrellas]
 const first_hearts = [3, 1, 2, 1, 1, 1]
 const most_hearts = [4, 2, 4, 3, 4, 3]
@@ -73,6 +75,8 @@ data Model {
   known: List<Character> = [],
   // The night after the latest wrong guess.
   sulks_on: Int = 0,
+  // What the fox, the bear and the owl are called. None of her decisions reads this.
+  called: List<Text> = usual_words,
 }
 
 fn Model.today(self) -> Text { days(@trouble).split(' ').list()[@night - 1] }
@@ -225,6 +229,22 @@ fn Model.her_version(self, part: Part) -> (Int, Detail) {
   source
 }
 
+// These are all spelled as a name may be, so only who else has one can rule it out.
+const names_to_try: List<Text> =
+  usual_words + ["Pip", "PIP", "Mr Bear", "Foxy", "owl", "Nell", "sam"]
+
+fn Model.name(edit self, animal: Int, name: Str) -> Bool {
+  var taken: List<Text> = ["Nell", "Callum", "Marnie", "Mr Bell", "Priya", "Sam", "Theo"]
+  for other in 0..3 {
+    if other != animal { taken += [usual_words[other], @called[other]] }
+  }
+
+  is_free = taken.all(it => it.lower_ascii() != name.lower_ascii())
+  if not is_free or not @tonight.is_empty() { return false }
+  @called[animal] = name
+  true
+}
+
 const all_questions = Topic.all.map(it => Question.opinion(it))
   + Character.all.flat_map(character => Person.all.map(it => Question.guess(character, it)))
 
@@ -241,11 +261,23 @@ fn ask_both(edit tale: Tale, edit model: Model, edit rng: random.Rng) {
   expect not all_questions.any(it => tale.can_ask(it))
 }
 
+fn name_both(edit tale: Tale, edit model: Model, edit rng: random.Rng) {
+  (animal, name) = (rng.below(3), names_to_try[rng.below(names_to_try.size)])
+  expect tale.name(Animal.all[animal], name) == model.name(animal, name)
+}
+
 // This parent tries anything at all for about one line in `patience`. One who asks questions also
 // goes toward her trouble as often, or she would seldom hear its boldest details.
-fn play_both(trouble: Trouble, seed: Int, patience: Int, asks: Bool = false) -> ignorable Tale {
+fn play_both(
+  trouble: Trouble,
+  seed: Int,
+  patience: Int,
+  asks: Bool = false,
+  gives_names: Bool = false,
+) -> ignorable Tale {
   var tale = Tale(trouble), model = Model { trouble }, rng = random.new(seed)
   for _ in 0..13 * 6 {
+    if gives_names { name_both(edit tale, edit model, edit rng) }
     offers = model.offers()
     expect Detail.all.filter(it => tale.is_offered(it)) == offers
     any_offer = offers[rng.below(offers.size)]
@@ -259,6 +291,8 @@ fn play_both(trouble: Trouble, seed: Int, patience: Int, asks: Bool = false) -> 
     expect tale.tell(detail)
     expect tale.beats.last().map(beat => answer_in(beat.reply)) == model.tell(detail)
     if model.tonight.size < 6 { continue }
+    companion = model.called[Int(model.latest(:companion) else panic("nothing was told"))]
+    expect tale.beats_of(model.night)[0].line.words.contains(", with {companion} at the end")
     if asks { ask_both(edit tale, edit model, edit rng) }
     model.say_good_night()
   }
@@ -295,6 +329,21 @@ test "games with questions have the model's open questions and answers, of every
 
 test "so does any other game with questions" (trouble: Trouble, seed: Int) {
   play_both(trouble, seed, 4, asks: true)
+}
+
+test "games with names have the model's names, and its decisions, which take no notice of them" {
+  trouble = each(Trouble.all)
+  for seed in 0..30 {
+    tale = play_both(trouble, seed, 2 + seed % 4, asks: true, gives_names: true)
+    expect not tale.namings.is_empty()
+
+    // So the name in her story is one that she has heard in a line.
+    expect retelling.her_story(tale)[0].detail == tale.beats_of(13)[0].line.detail
+  }
+}
+
+test "so does any other game with names" (trouble: Trouble, seed: Int) {
+  play_both(trouble, seed, 3, asks: true, gives_names: true)
 }
 
 test "each day is as it was when the games now saved were played" {

@@ -67,6 +67,14 @@ test "an old save replays to the same answers, quotations, suggestions and last 
   expect history_of(Game.load(save).tale) == old_history(trouble)
 }
 
+test "with names, an old save has the same history, and a name wherever its animal's word was" {
+  trouble = each(Trouble.all)
+  naming: List<Move> = [:name(:fox, "Pickle"), :name(:bear, "Zoë"), :name(:owl, "Hoot")]
+  game = Game.load(Save { trouble, moves: naming + old_save(trouble).moves })
+  expect history_of(game.tale) == old_history(trouble)
+    .map(line => line.replace("Fox", "Pickle").replace("Bear", "Zoë").replace("Owl", "Hoot"))
+}
+
 test "between them, the old saves have every line and every suggestion" {
   tales = Trouble.all.map(trouble => Game.load(old_save(trouble)).tale)
   for detail in Detail.all {
