@@ -18,7 +18,10 @@ view Page() {
     <div class="picture">
       <Room nell={play.current.map(game => pose.of(game)) else :listening}>
         <ChalkFilter is_by_nell={play.current?.night() == her_night}/>
-        <Mural marks={play.current.map(game => wall.marks(game)) else sample} names={play.current?.names() else Names()}/>
+        <Mural
+          marks={play.current.map(game => wall.marks(game)) else sample}
+          names={play.current?.names() else Names()}
+        />
       </Room>
     </div>
     <section class="bedside">

@@ -1,12 +1,13 @@
 // Where the player is in the two weeks. A game is saved as its moves, and is loaded by making them
 // again, so no saved text can put into the tale something that wasn't told by the rules.
 import json { Json }
+import unicode
 
 import ./beats { Beat, Correction, Idea }
 import ./calendar { Evening, Night }
 import ./cast { Cast }
 import ./details { Detail, Trouble, part_count }
-import ./names { Animal, Names }
+import ./names { Animal, Names, is_allowed }
 import ./questions { Answer, Exchange, Question }
 import ./tale { Tale }
 import ./ideas
@@ -55,7 +56,7 @@ spec fn Game.can_make(self, move: Move) -> Bool {
     :ask(question) => @stage == :lights_out and @tale.can_ask(question)
     :name(animal, typed) => @stage == :telling
       and @tale.beats.size % part_count == 0
-      and @names().refusal(animal, typed) is none
+      and is_allowed(unicode.trim(typed), animal, @names())
   }
 }
 
@@ -109,6 +110,16 @@ pub fn Game.play(edit self, move: Move) -> ignorable Bool {
     }
   } else {
     @tale.exchanges == old @tale.exchanges
+  }
+
+  // Naming calls that one animal by what was typed, and does nothing else. No other move names one.
+  claim if result and move is :name(animal, typed) {
+    @names().differs_by((old self).names(), animal, unicode.trim(typed))
+      and @stage == :telling
+      and @tale.beats == old @tale.beats
+      and @tale.ideas == old @tale.ideas
+  } else {
+    @tale.namings == old @tale.namings
   }
 
   // Telling the rest finishes tonight's story, and no more, with last night's details.

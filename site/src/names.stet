@@ -25,6 +25,23 @@ pub type Refusal =
 // The word that each animal goes by. One that has no name goes by its usual word, so to clear a
 // name is to give that word back.
 pub type Names { fox: Text, bear: Text, owl: Text }
+  claim every animal: Animal {
+    word = @word_for(animal)
+    word == animal.usual_word or is_allowed(word, animal, self)
+  }
+
+// The rules as README.md gives them.
+pub spec fn is_allowed(name: Str, animal: Animal, names: Names) -> Bool {
+  key = unicode.name_key(name)
+  misspelling(name) is none
+    and key != unicode.name_key("Nell")
+    and (every person: Person { key != unicode.name_key(people.name(person)) })
+    and every other: Animal {
+      if other != animal {
+        key != unicode.name_key(other.usual_word) and key != unicode.name_key(names.word_for(other))
+      }
+    }
+}
 
 pub fn Names.new() -> Names {
   Names { fox: Animal.fox.usual_word, bear: Animal.bear.usual_word, owl: Animal.owl.usual_word }
@@ -45,8 +62,19 @@ pub fn Names.fill(self, script: Str) -> Text {
   script.replace("[fox]", @fox).replace("[bear]", @bear).replace("[owl]", @owl)
 }
 
+// That one animal has this name, and the others are called what they were before.
+pub spec fn Names.differs_by(self, before: Names, animal: Animal, name: Str) -> Bool {
+  every it: Animal {
+    @word_for(it) == if it == animal { name } else { before.word_for(it) }
+  }
+}
+
 // Returns false, and does nothing, if the name is refused.
 pub fn Names.give(edit self, animal: Animal, typed: Str) -> Bool {
+  claim result == is_allowed(unicode.trim(typed), animal, old self)
+  claim if not result { identical(self, old self) }
+  claim if result { @differs_by(old self, animal, unicode.trim(typed)) }
+
   if @refusal(animal, typed) is not none { return false }
   name = unicode.trim(typed)
   match animal {
@@ -60,6 +88,8 @@ pub fn Names.give(edit self, animal: Animal, typed: Str) -> Bool {
 
 // Returns none if this animal can have that name.
 pub fn Names.refusal(self, animal: Animal, typed: Str) -> Refusal? {
+  claim (result is none) == is_allowed(unicode.trim(typed), animal, self)
+
   name = unicode.trim(typed)
   if misspelling(name) is some(found) { return found }
   if is_same(name, "Nell") { return :is_nell }
@@ -74,6 +104,11 @@ pub fn Names.refusal(self, animal: Animal, typed: Str) -> Refusal? {
   }
 
   none
+}
+
+// You can always tell the animals apart.
+pub proof fn no_two_share_a_word(names: Names, one: Animal, other: Animal) {
+  claim if is_same(names.word_for(one), names.word_for(other)) { one == other }
 }
 
 fn is_same(a: Str, b: Str) -> Bool { unicode.name_key(a) == unicode.name_key(b) }

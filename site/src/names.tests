@@ -74,3 +74,19 @@ test "a name fills only its own blank, though it has another animal's word in it
   expect names.give(:bear, "Owlet")
   expect names.fill("[fox], [bear] and [owl]") == "Mr Bear, Owlet and Owl"
 }
+
+test "a name can always be cleared, whatever the others are called" (
+  picks: List<(Animal, Animal, Bool)>,
+  animal: Animal,
+) {
+  var names = Names()
+  for (named, after, is_loud) in picks {
+    _ = names.give(named, if is_loud { after.usual_word.upper_ascii() } else { "Mr {after.name}" })
+  }
+
+  expect names.give(animal, animal.usual_word) and not names.is_named(animal)
+}
+
+test "a name with a bracket anywhere in it is refused" (before: Text, after: Text) {
+  expect refusal_for_fox("P{before.first_bytes(4)}[{after.first_bytes(4)}") is not none
+}

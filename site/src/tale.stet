@@ -1,10 +1,12 @@
 // The story as it has been told so far. Only this file can add to it.
+import unicode
+
 import ./beats { Beat, Correction, Idea, Line, Reply, attachment }
-import ./calendar { Night, your_nights }
+import ./calendar { Night, her_night, your_nights }
 import ./cast { Cast, has_characters }
 import ./details { Detail, Part, Trouble, is_small_change, part_count }
 import ./ideas
-import ./names { Animal, Names }
+import ./names { Animal, Names, is_allowed }
 import ./people { stand_in }
 import ./questions { Exchange, Question }
 import ./script/nell
@@ -55,13 +57,13 @@ pub type Tale {
   // Each line is in the script's words for its detail, and names that night's own characters, as
   // they were called that night.
   claim every i, beat in @beats {
-    beat.line.words == words_at(@beats, i, beat.line.detail, @names_on(beat.line.night))
+    beat.line.words == words_at(@beats, i, beat.line.detail, names_by(@namings, beat.line.night))
   }
   // So is the line that she stopped, which was another way to tell that same part.
   claim every i, beat in @beats {
     if beat.reply is :corrects(correction) {
       correction.tried.words
-          == words_at(@beats, i, correction.tried.detail, @names_on(beat.line.night))
+          == words_at(@beats, i, correction.tried.detail, names_by(@namings, beat.line.night))
         and correction.tried.night == beat.line.night
         and correction.tried.detail.part == beat.line.detail.part
         and correction.tried.detail != beat.line.detail
@@ -146,8 +148,10 @@ pub fn Tale.cast_on(self, night: Int) -> Cast {
   )
 }
 
-pub fn Tale.names_on(self, night: Int) -> Names {
-  @namings.last_where(naming => naming.night <= night)?.names else Names()
+pub fn Tale.names_on(self, night: Int) -> Names { names_by(@namings, night) }
+
+fn names_by(namings: [Naming], night: Int) -> Names {
+  namings.last_where(naming => naming.night <= night)?.names else Names()
 }
 
 // A line that she stopped doesn't count.
@@ -207,7 +211,7 @@ pub fn Tale.tell(edit self, detail: Detail) -> ignorable Bool {
 
   // What's been told stays told, so that a quotation can't be made true after the event.
   claim if result { @beats == old @beats + [(old self).answer(detail)] }
-  claim @trouble == old @trouble and @exchanges == old @exchanges
+  claim @trouble == old @trouble and @exchanges == old @exchanges and @namings == old @namings
 
   // She has an idea only at the end of a story, and only one, so the page can always show it.
   claim @ideas == old @ideas
@@ -268,7 +272,7 @@ fn Tale.line_for(self, detail: Detail) -> Line {
 
   night = @next_night()
   if Int(detail.part) < 3 {
-    proof opening_has_no_characters(detail, @cast_on(night))
+    proof opening_has_no_characters(detail)
   } else {
     proof cast_so_far(self)
   }
@@ -301,7 +305,7 @@ pub fn Tale.ask(edit self, question: Question) -> ignorable Bool {
   claim if not result { identical(self, old self) }
 
   // Her hearts are counted from the lines alone, so asking can't change them.
-  claim @beats == old @beats
+  claim @beats == old @beats and @namings == old @namings
 
   // It records just that question with her answer, and adds an idea only if that's her answer.
   claim if result {
@@ -328,9 +332,34 @@ pub fn Tale.is_time_for_names(self) -> Bool { not @is_finished() and @next_part(
 
 // It does nothing, and returns false, if it isn't the time for it or the name is refused.
 pub fn Tale.name(edit self, animal: Animal, typed: Str) -> ignorable Bool {
+  spec tonight = (old self).next_night()
+  spec before = (old self).names_on(tonight)
+  claim result
+    == (old @beats.size < all_beats
+      and old @beats.size % part_count == 0
+      and is_allowed(unicode.trim(typed), animal, before))
+  claim if not result { identical(self, old self) }
+
+  // It adds no line, so it changes no hearts and uses no room.
+  claim identical(self, Tale { ..old self, namings: @namings })
+
+  // The name holds from tonight on, for that animal alone, and earlier nights keep theirs.
+  claim if result {
+    every later in tonight..=her_night {
+      @names_on(later).differs_by(before, animal, unicode.trim(typed))
+    }
+  }
+
+  claim every earlier in 0..tonight { @names_on(earlier) == (old self).names_on(earlier) }
+
   night = @next_night()
   var names = @names_on(night)
   if not @is_time_for_names() or not names.give(animal, typed) { return false }
+  prove every beat in @beats { beat.line.night < night }
   @namings.push(Naming { night, names })
+  prove every earlier in 0..night {
+    names_by(@namings, earlier) == names_by(old @namings, earlier)
+  }
+
   true
 }

@@ -1,11 +1,10 @@
 part of tale
 
-proof fn opening_has_no_characters(detail: Detail, cast: Cast) {
+proof fn opening_has_no_characters(detail: Detail) {
   require Int(detail.part) < 3
-  claim cast.fill(parent.line(detail)) == cast.names.fill(parent.line(detail))
+  claim not has_characters(parent.line(detail))
 
   prove parent.without_characters.has(detail)
-  prove not has_characters(parent.line(detail))
 }
 
 proof fn cast_so_far(tale: Tale) {

@@ -23,7 +23,10 @@ pub view Morning(game: Game) {
   <p class="line">{taught.map(detail => Text(script.sentence(detail, trouble))).join(" ")}</p>
   <div class="then-and-now">
     <figure>
-      <Thumbnail marks={wall.yours(game.tale.beats_of(1).map(beat => beat.line.detail))} names={game.tale.names_on(1)}/>
+      <Thumbnail
+        marks={wall.yours(game.tale.beats_of(1).map(beat => beat.line.detail))}
+        names={game.tale.names_on(1)}
+      />
       <figcaption>"As you first told it"</figcaption>
     </figure>
     <figure>

@@ -127,7 +127,10 @@ view Tellings(game: Game) {
     beats = game.tale.beats_of(night)
     <article>
       <NightTitle night={night}/>
-      <Thumbnail marks={wall.yours(beats.map(beat => beat.line.detail))} names={game.tale.names_on(night)}/>
+      <Thumbnail
+        marks={wall.yours(beats.map(beat => beat.line.detail))}
+        names={game.tale.names_on(night)}
+      />
       for i, beat in beats key i {
         <p class="line" class.changed={beat.reply is :accepts(_)}>{beat.line.words}</p>
       }
