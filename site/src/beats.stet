@@ -3,6 +3,8 @@ import ./calendar { Night }
 import ./details { Detail, Part }
 import ./temper { Change, Hearts, max_hearts }
 
+part proofs/beats
+
 // One sentence of the story, in the very words that you used.
 pub data Line { night: Night, detail: Detail, words: Text }
 
@@ -17,6 +19,21 @@ pub data Beat { line: Line, reply: Reply }
 
 // Something that she suggested herself, after that night's story.
 pub data Idea { night: Night, detail: Detail }
+
+// The two are the same apart from their words, and so apart from which night she quotes.
+pub spec fn Beat.is_like(self, other: Beat) -> Bool {
+  @line.night == other.line.night and @line.detail == other.line.detail and match @reply {
+    :corrects(mine) => other.reply is :corrects(theirs)
+      and mine.change == theirs.change
+      and mine.tried.night == theirs.tried.night
+      and mine.tried.detail == theirs.tried.detail
+    else => @reply == other.reply
+  }
+}
+
+pub spec fn are_alike(ours: [Beat], theirs: [Beat]) -> Bool {
+  ours.size == theirs.size and every i in 0..ours.size { ours[i].is_like(theirs[i]) }
+}
 
 // An idea of her own takes root at once.
 const hearts_for_her_idea = 3

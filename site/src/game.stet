@@ -64,6 +64,8 @@ spec fn Game.has_told_the_rest(self, before: Tale) -> Bool {
   @stage == :told
     and @tale.beats.size == before.next_night() * part_count
     and every i in before.beats.size..@tale.beats.size { @tale.beats[i].reply is :listens }
+    and @tale.ideas == before.ideas + @tale.wishes(before.next_night(), before.ideas)
+    and ideas.suggestion(@tale.trouble, before.next_night(), @tale.beats, before.ideas) returns _
 }
 
 pub fn Game.load(save: Save) -> Game {
@@ -167,6 +169,23 @@ fn Game.tell_the_rest(edit self) -> Bool {
     // These keep the proof quick.
     invariant start <= @tale.beats.size <= end
     invariant @stage == if @tale.beats.size < end { :telling } else { :told }
+    invariant @tale.ideas
+      == old @tale.ideas
+        + if @tale.beats.size < end {
+          []
+        } else {
+          @tale.wishes((old @tale).next_night(), old @tale.ideas)
+        }
+
+    invariant if @tale.beats.size == end {
+      ideas.suggestion(
+        @tale.trouble,
+        (old @tale).next_night(),
+        @tale.beats,
+        old @tale.ideas,
+      ) returns _
+    }
+
     invariant every i in start..@tale.beats.size { @tale.beats[i].reply is :listens }
   }
 
@@ -276,6 +295,38 @@ pub proof fn questions_were_really_asked(trouble: Trouble, moves: [Move]) {
 
   if moves.size > 0 {
     questions_were_really_asked(trouble, moves[..moves.size - 1])
+  }
+}
+
+spec fn Game.is_like(self, other: Game) -> Bool {
+  @stage == other.stage and @tale.is_like(other.tale)
+}
+
+// To a proof, a move that panics looks like one that's refused, so these two rule that out.
+spec fn Game.gets_through(self, move: Move) -> Bool {
+  @can_make(move) == (@after(move) is not none)
+}
+
+spec fn plays_through(trouble: Trouble, moves: [Move]) -> Bool {
+  last = moves.last() else return true
+  earlier = moves[..moves.size - 1]
+  plays_through(trouble, earlier) and replayed(trouble, earlier).gets_through(last)
+}
+
+// With its names or without them, a game has the same changes accepted and stopped, the same ideas
+// and the same answers.
+pub proof fn names_change_no_decision(trouble: Trouble, moves: [Move]) {
+  require plays_through(trouble, moves)
+    and plays_through(trouble, moves.filter(move => move is not :name(_, _)))
+  claim replayed(trouble, moves)
+    .is_like(replayed(trouble, moves.filter(move => move is not :name(_, _))))
+
+  if moves.last() is some(last) {
+    earlier = moves[..moves.size - 1]
+    names_change_no_decision(trouble, earlier)
+    ours = replayed(trouble, earlier)
+    theirs = replayed(trouble, earlier.filter(move => move is not :name(_, _)))
+    if last is not :name(_, _) { moves_ignore_words(ours, theirs, last) }
   }
 }
 

@@ -1,7 +1,9 @@
 // What Nell suggests herself, once the light is off.
-import ./beats { Beat, Idea }
+import ./beats { Beat, Idea, are_alike }
 import ./calendar { Night }
 import ./details { Detail, Trouble }
+
+part proofs/ideas
 
 const first_night_for_her_place = 3
 const nudging_nights: List<Int> = [6, 10]

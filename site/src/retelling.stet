@@ -1,9 +1,11 @@
 // The story that Nell tells on the last night.
-import ./beats { Idea, Line, attachment }
+import ./beats { Idea, Line, attachment, hearts_ignore_words }
 import ./calendar { Night, her_night }
 import ./cast { Cast }
 import ./details { Detail, Part, Trouble, part_count }
 import ./tale { Tale }
+
+part proofs/retelling
 
 // `asked_back` is a detail that she suggested after you had told it and dropped it.
 pub type Source = your_telling | her_idea | asked_back
@@ -81,16 +83,43 @@ pub fn her_story(tale: Tale) -> List<Piece> {
   Part.all.map(part => piece_for(tale, part))
 }
 
+// The first of her boldest ideas for that part, if it's bolder than this detail.
+spec fn emboldened(detail: Detail, ideas: [Idea]) -> Detail {
+  last = ideas.last() else return detail
+  so_far = emboldened(detail, ideas[..ideas.size - 1])
+  if last.detail.part == detail.part and last.detail.boldness > so_far.boldness {
+    last.detail
+  } else {
+    so_far
+  }
+}
+
+// She heard this detail at that line, and all that she has heard for its part since has fewer
+// hearts.
+spec fn wins_from(at: Int, detail: Detail, tale: Tale, end: Int) -> Bool {
+  0 <= at < tale.beats.size
+    and tale.beats[at].line.detail == detail
+    and every later in at + 1..end {
+      other = tale.beats[later].line.detail
+      if other.part == detail.part {
+        attachment(tale.beats, other) < attachment(tale.beats, detail)
+      }
+    }
+}
+
 // She tells the version that she loves best, unless she has thought of something bolder herself.
 fn piece_for(tale: Tale, part: Part) -> Piece {
   require tale.beats.size >= part_count
   claim result.detail.part == part and has_real_source(result, tale) and is_her_choice(result, tale)
   claim if result.source == :your_telling { is_first_telling(result.detail, result.night, tale) }
   claim is_fairly_credited(result, tale)
+  claim result.detail == emboldened(best_loved(tale, part).detail, tale.ideas)
 
   line = best_loved(tale, part)
   var piece = Piece { detail: line.detail, source: :your_telling, night: line.night }
-  for idea in tale.ideas {
+  for at, idea in tale.ideas {
+    invariant piece.detail == emboldened(line.detail, tale.ideas[..at])
+
     if idea.detail.part != part { continue }
     is_bolder = idea.detail.boldness > piece.detail.boldness
     if is_bolder or (idea.detail == piece.detail and idea.night < piece.night) {
@@ -113,9 +142,11 @@ fn best_loved(tale: Tale, part: Part) -> Line {
   require tale.beats.size >= part_count
   claim result.detail.part == part and any beat in tale.beats { beat.line == result }
   claim is_favourite(result.detail, tale) and is_first_telling(result.detail, result.night, tale)
+  claim any at in 0..tale.beats.size { wins_from(at, result.detail, tale, tale.beats.size) }
 
   var best = tale.beats[Int(part)].line
   for at, beat in tale.beats {
+    invariant any heard in 0..tale.beats.size { wins_from(heard, best.detail, tale, at) }
     invariant every earlier in tale.beats[..at] {
       if earlier.line.detail.part == part {
         attachment(tale.beats, earlier.line.detail) <= attachment(tale.beats, best.detail)
@@ -149,4 +180,22 @@ pub fn confides(story: [Piece], trouble: Trouble) -> Bool { needs_met(story, tro
 
 pub fn her_cast(tale: Tale) -> Cast {
   Cast.of(her_story(tale).map(piece => piece.detail), tale.names_on(her_night))
+}
+
+// After the same decisions, her story has the same details, whatever anyone was called.
+pub proof fn her_story_ignores_words(ours: Tale, theirs: Tale) {
+  require ours.is_like(theirs) and ours.beats.size >= part_count
+  claim every i in 0..part_count { her_story(ours)[i].detail == her_story(theirs)[i].detail }
+
+  prove every detail: Detail {
+    attachment(ours.beats, detail) == attachment(theirs.beats, detail)
+  } by {
+    hearts_ignore_words(ours.beats, theirs.beats, detail)
+  }
+
+  prove every part: Part {
+    piece_for(ours, part).detail == piece_for(theirs, part).detail
+  } by {
+    favourite_ignores_words(ours, theirs, part)
+  }
 }

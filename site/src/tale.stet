@@ -1,7 +1,7 @@
 // The story as it has been told so far. Only this file can add to it.
 import unicode
 
-import ./beats { Beat, Correction, Idea, Line, Reply, attachment }
+import ./beats { Beat, Correction, Idea, Line, Reply, are_alike, attachment, hearts_ignore_words }
 import ./calendar { Night, her_night, your_nights }
 import ./cast { Cast, has_characters }
 import ./details { Detail, Part, Trouble, is_small_change, part_count }
@@ -112,6 +112,14 @@ pub spec fn Tale.continues(self, earlier: Tale) -> Bool {
     and @namings.starts_with(earlier.namings)
 }
 
+// She has made the same decisions in both, whatever the words and the names were.
+pub spec fn Tale.is_like(self, other: Tale) -> Bool {
+  @trouble == other.trouble
+    and are_alike(@beats, other.beats)
+    and @ideas == other.ideas
+    and @exchanges == other.exchanges
+}
+
 // The words for a detail that's told as line `i`. A night's first line brings in its companion and
 // its third the danger, and only the lines after those have blanks for them.
 spec fn words_at(beats: [Beat], i: Int, detail: Detail, names: Names) -> Str {
@@ -204,6 +212,12 @@ pub fn Tale.weigh(self, from: Detail, to: Detail) -> Change {
   Change { part: from.part, hearts, step: @step(from, to), tried_before: @changes_tried() }
 }
 
+// What she suggests unasked after that night's story, if these were her earlier ideas.
+pub spec fn Tale.wishes(self, night: Night, earlier: [Idea]) -> [Idea] {
+  detail = ideas.suggestion(@trouble, night, @beats, earlier) else return []
+  [Idea { night, detail }]
+}
+
 // Tells the next part of the story. It does nothing, and returns false, if that isn't on offer.
 pub fn Tale.tell(edit self, detail: Detail) -> ignorable Bool {
   claim result == (old self).is_offered(detail)
@@ -218,6 +232,12 @@ pub fn Tale.tell(edit self, detail: Detail) -> ignorable Bool {
     or (@beats.size % part_count == 0 and any wish: Detail {
       @ideas == old @ideas + [Idea { night: (old self).next_night(), detail: wish }]
     })
+
+  claim if result {
+    @ideas
+      == old @ideas
+        + if detail.part == :ending { @wishes((old self).next_night(), old @ideas) } else { [] }
+  }
 
   if not @is_offered(detail) { return false }
   night = @next_night()

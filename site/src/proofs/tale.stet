@@ -18,3 +18,42 @@ proof fn cast_so_far(tale: Tale) {
     names: tale.names_on(tale.next_night()),
   }
 }
+
+pub proof fn offers_ignore_words(ours: Tale, theirs: Tale, detail: Detail) {
+  require ours.is_like(theirs)
+  claim ours.is_offered(detail) == theirs.is_offered(detail)
+}
+
+proof fn tries_ignore_words(ours: [Beat], theirs: [Beat], night: Int) {
+  require are_alike(ours, theirs)
+  claim ours.count(beat => beat.line.night == night and beat.reply is :accepts(_) | :corrects(_))
+    == theirs.count(beat => beat.line.night == night and beat.reply is :accepts(_) | :corrects(_))
+}
+
+pub proof fn replies_ignore_words(ours: Tale, theirs: Tale, detail: Detail) {
+  require ours.is_like(theirs) and ours.is_offered(detail) and theirs.is_offered(detail)
+  claim ours.answer(detail).is_like(theirs.answer(detail))
+
+  tries_ignore_words(ours.beats, theirs.beats, ours.next_night())
+  prove ours.last_time()?.detail == theirs.last_time()?.detail
+  if ours.last_time() is some(last) {
+    hearts_ignore_words(ours.beats, theirs.beats, last.detail)
+    prove ours.changes_tried() == theirs.changes_tried()
+    prove ours.step(last.detail, detail) == theirs.step(last.detail, detail)
+    prove ours.weigh(last.detail, detail) == theirs.weigh(last.detail, detail)
+  }
+}
+
+proof fn corrections_ignore_words(ours: [Beat], theirs: [Beat], night: Int) {
+  require are_alike(ours, theirs)
+  claim ours.count(beat => beat.line.night == night and beat.reply is :corrects(_))
+    == theirs.count(beat => beat.line.night == night and beat.reply is :corrects(_))
+}
+
+pub proof fn asking_ignores_words(ours: Tale, theirs: Tale, night: Night, question: Question) {
+  require ours.is_like(theirs) and night * part_count <= ours.beats.size
+  claim questions.is_open(ours, night, question) == questions.is_open(theirs, night, question)
+  claim questions.answer(ours, night, question) == questions.answer(theirs, night, question)
+
+  corrections_ignore_words(ours.beats, theirs.beats, night)
+}
