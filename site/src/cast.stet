@@ -22,6 +22,7 @@ pub fn Cast.of(details: [Detail], names: Names) -> Cast {
 }
 
 pub fn Cast.fill(self, script: Str) -> Text {
+  claim if not script.has('[') { result == script }
   claim if not has_characters(script) { result == @names.fill(script) }
 
   @names.fill(

@@ -64,7 +64,12 @@ spec fn Game.has_told_the_rest(self, before: Tale) -> Bool {
   @stage == :told
     and @tale.beats.size == before.next_night() * part_count
     and every i in before.beats.size..@tale.beats.size { @tale.beats[i].reply is :listens }
-    and @tale.ideas == before.ideas + @tale.wishes(before.next_night(), before.ideas)
+    and @has_wished(before)
+}
+
+// The story that was being told has ended, and she has had just the idea that it leads to.
+spec fn Game.has_wished(self, before: Tale) -> Bool {
+  @tale.ideas == before.ideas + @tale.wishes(before.next_night(), before.ideas)
     and ideas.suggestion(@tale.trouble, before.next_night(), @tale.beats, before.ideas) returns _
 }
 
@@ -169,21 +174,10 @@ fn Game.tell_the_rest(edit self) -> Bool {
     // These keep the proof quick.
     invariant start <= @tale.beats.size <= end
     invariant @stage == if @tale.beats.size < end { :telling } else { :told }
-    invariant @tale.ideas
-      == old @tale.ideas
-        + if @tale.beats.size < end {
-          []
-        } else {
-          @tale.wishes((old @tale).next_night(), old @tale.ideas)
-        }
-
-    invariant if @tale.beats.size == end {
-      ideas.suggestion(
-        @tale.trouble,
-        (old @tale).next_night(),
-        @tale.beats,
-        old @tale.ideas,
-      ) returns _
+    invariant if @tale.beats.size < end {
+      @tale.ideas == old @tale.ideas
+    } else {
+      @has_wished(old @tale)
     }
 
     invariant every i in start..@tale.beats.size { @tale.beats[i].reply is :listens }

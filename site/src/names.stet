@@ -109,6 +109,12 @@ pub fn Names.refusal(self, animal: Animal, typed: Str) -> Refusal? {
 // You can always tell the animals apart.
 pub proof fn no_two_share_a_word(names: Names, one: Animal, other: Animal) {
   claim if is_same(names.word_for(one), names.word_for(other)) { one == other }
+
+  // A name was checked against the others when it was given, which leaves just the usual words.
+  prove if is_same(one.usual_word, other.usual_word) { one == other } by {
+    cases one
+    cases other
+  }
 }
 
 fn is_same(a: Str, b: Str) -> Bool { unicode.name_key(a) == unicode.name_key(b) }

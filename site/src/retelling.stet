@@ -117,9 +117,7 @@ fn piece_for(tale: Tale, part: Part) -> Piece {
 
   line = best_loved(tale, part)
   var piece = Piece { detail: line.detail, source: :your_telling, night: line.night }
-  for at, idea in tale.ideas {
-    invariant piece.detail == emboldened(line.detail, tale.ideas[..at])
-
+  for idea in tale.ideas {
     if idea.detail.part != part { continue }
     is_bolder = idea.detail.boldness > piece.detail.boldness
     if is_bolder or (idea.detail == piece.detail and idea.night < piece.night) {

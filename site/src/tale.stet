@@ -375,11 +375,6 @@ pub fn Tale.name(edit self, animal: Animal, typed: Str) -> ignorable Bool {
   night = @next_night()
   var names = @names_on(night)
   if not @is_time_for_names() or not names.give(animal, typed) { return false }
-  prove every beat in @beats { beat.line.night < night }
   @namings.push(Naming { night, names })
-  prove every earlier in 0..night {
-    names_by(@namings, earlier) == names_by(old @namings, earlier)
-  }
-
   true
 }

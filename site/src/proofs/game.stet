@@ -13,10 +13,10 @@ proof fn shown_by_lights_out(trouble: Trouble, moves: [Move]) {
       if game.has_aired(idea) { was_shown(idea, trouble, moves) }
     } by {
       if game.is_showing(idea) {
+        // It's being shown at this very moment.
         prove replayed(trouble, moves[..moves.size]).is_showing(idea)
       } else {
         prove replayed(trouble, earlier).has_aired(idea)
-        prove was_shown(idea, trouble, earlier)
         stays_shown(idea, trouble, moves)
       }
     }
@@ -68,7 +68,6 @@ proof fn the_rest_ignores_words(ours: Game, theirs: Game) {
   claim (ours.after(:tell_the_rest) else ours).is_like(theirs.after(:tell_the_rest) else theirs)
 
   if ours.after(:tell_the_rest) is some(a) and theirs.after(:tell_the_rest) is some(b) {
-    prove beats.are_alike(a.tale.beats, b.tale.beats)
     ideas.suggestion_ignores_words(
       a.tale.trouble,
       ours.tale.next_night(),
@@ -76,7 +75,6 @@ proof fn the_rest_ignores_words(ours: Game, theirs: Game) {
       b.tale.beats,
       ours.tale.ideas,
     )
-    prove a.tale.ideas == b.tale.ideas
   }
 }
 
