@@ -96,7 +96,7 @@ These hold for every way of playing, and for any list of moves in a save.
 
 **What was said** (tale.stet, cast.stet)
 
-- Each line that you told, or that she stopped, is the script's line for its detail, filled in with that night's companion and danger.
+- Each line that you told, or that she stopped, is the script's line for its detail, filled in with that night's companion and danger, and that night's names.
 - Each correction holds the exact words of a line from an earlier night. They're also how that part went last night, and the story goes back to that detail.
 - The story changes from one night to the next just where she accepted a change. She never objects on the first night, or to a detail that's the same as last time, and that detail is always on offer.
 
@@ -113,6 +113,13 @@ These hold for every way of playing, and for any list of moves in a save.
 - She says yes just to a right guess, and no just to a wrong one. A character is known just if she has said yes about it, and the night that's given is one on which she did. The right person is never crossed out.
 - Her opinion is the one that the rules above give. A new wish becomes that night's idea, and a reminder is of an idea that she really had, on that earlier night.
 - Asking records that one question with her answer, under that night, and leaves the light out. It changes no line, and so no hearts, and it adds no idea but one that she answers with. No other move records a question, so a game has none that isn't among your moves.
+
+**Names** (names.stet, tale.stet, game.stet, retelling.stet)
+
+- Names change none of her decisions. Take the names out of any game, and it's at the same point, with the same details told, the same changes accepted and stopped by the same hearts, the same ideas and answers, and the same details in her story. Only the words can differ, and so the night that she quotes.
+- A name is taken just if it's given before the first line of one of your nights, passes the check of its length and characters, and isn't Nell, someone at school, or another animal's name or usual word. That check itself is only tested.
+- It's kept as typed, less the spaces at its ends, for that animal alone and from that night on. Earlier nights keep their names. Naming adds no line, idea or question, and no other move changes a name.
+- No two animals ever go by the same word, ignoring case.
 
 **Moves and saves** (game.stet, app.stet)
 
@@ -132,7 +139,7 @@ These hold for every way of playing, and for any list of moves in a save.
 
 ### Where the proofs stop
 
-- **At the screen.** They're about the game that the views are given. That the views draw its lines, quotations, ideas, questions and answers is only tested. So is that play.stet passes the right save, and that beginning again forgets only the game that the player was asked about.
+- **At the screen.** They're about the game that the views are given. That the views draw its lines, quotations, ideas, questions, answers and names is only tested. So is that play.stet passes the right save, and that beginning again forgets only the game that the player was asked about.
 - **At the script and the calendar.** The claims read the same tables of lines, details, days and who stands for whom as the code does, and fill in blanks with the same function. What's in those tables, and that the right name goes in each blank, is only tested.
 - **At one version of the page.** A save holds moves and not their results, so no proof says that a later version replays it alike. Changing a number in the strain, the room or the hearts breaks a claim, and the tests below hold the rest.
 - **At the browser's storage.** A save that's edited by hand is replayed by the rules, but nobody need have seen its moves. Nothing locks it against another tab. A browser that's killed can lose its last minute of moves.
@@ -144,7 +151,10 @@ These hold for every way of playing, and for any list of moves in a save.
 - Which bolder details are on offer, when she makes a suggestion and which it is, and how she breaks a tie for her story. The model covers these too.
 - The words of your questions and her answers, that they keep their own night's characters, and which reason is given for a closed question. script/asking.tests checks that her no is the same whoever it really is, and that each person's few words match a whisper. The model also plays random games with questions, and inquiries.tests plays four whole ones on the page. That a half admission isn't a confession was checked by eye.
 - That a game with no questions goes as it did before, by the old saves and the model.
-- That a wrong name is crossed out for that character alone, and all that the morning says of her three needs.
+- Which lengths and characters a name may have, the reason that's given for a refusal, and that a name can always be cleared. names.tests has these, and views/naming.tests has the dialog, a reload, a tab that's behind, and the longest names on a small phone.
+- That a name stands in for its animal's word wherever that's said, and that what was said before keeps its words. named_games.tests plays games on the page, and saves.tests replays the old saves with all three animals named. The model also plays random games with names, in which her story's companion is always night 13's, so that she has heard its name.
+- That a game with no names goes as it did before, by the old saves and the model.
+- That a wrong guess is crossed out for that character alone, and all that the morning says of her three needs.
 - That she quotes the first night on which you used those words.
 - That her words come from what was said. her_telling.tests checks each word of every line that she can tell, for a detail that you told and for one that she only suggested. hearing.tests lists the asides, small words and rewordings that it allows her.
 - That what she took from the story leans on no untold line. lessons.tests holds each lesson and confession against all 39 lines. Unless she's sure to have heard it, it may share no telling word with one, whatever its ending, and no three words in a row. The test lists the phrases that do so by chance and stand alone, such as "Mr Bell isn't hunting for me". It can't see a borrowing that's put in wholly different words.
@@ -161,8 +171,8 @@ All of this is in site/src, and it gives the story away.
 
 | | |
 |-|-|
-| details, temper, beats, tale, ideas, people, questions, retelling, game | The rules, in the order to read them |
-| proofs/ | Lemmas for the claims in tale and game |
+| details, temper, beats, tale, ideas, people, names, questions, retelling, game | The rules, in the order to read them |
+| proofs/ | Lemmas for the claims in the files of the same names |
 | calendar, days/ | What happens on each day of each trouble |
 | cast, script/ | The story's words, and Nell's |
 | play | The saved game |
