@@ -134,7 +134,7 @@ These hold for every way of playing, and for any list of moves in a save.
 - She doesn't tell her story until you've had all thirteen nights. By then, for each of her ideas, the game has stopped at lights out with that as the idea to show.
 - Her story has all six parts, and each is a detail that you told or she suggested, on the night that's given as its source. For one of yours, that's the first night you told it.
 - A detail is credited as her own idea just if you hadn't told it by that night, and never to a night after she had suggested it.
-- Each part is a told version with the most hearts, or else a bolder idea of hers, and she has suggested none that's bolder still.
+- Each part is a told version with the most hearts, or else a bolder idea of hers, and she has suggested none that's bolder still. A tie in hearts goes to the version that she heard last.
 - Each detail of her story is marked to be drawn from your line just if you've told it, and otherwise from a suggestion that she made. On your nights, the wall is always marked to be drawn from your lines. What's in the drawings is only tested.
 
 ### Where the proofs stop
@@ -148,7 +148,7 @@ These hold for every way of playing, and for any list of moves in a save.
 ## What's only tested
 
 - That saved games keep their past. saves.tests replays a whole old save for each trouble, with accepted and stopped changes, and compares its words, quotations, suggestions and last story with what's recorded in golden/. Between them they have every line and every suggestion. model.tests has its own copy of every number and every day, and plays random games against the real rules. **If a change fails either one, it would rewrite games that are under way,** so keep the old rules for those saves, and don't just update the test.
-- Which bolder details are on offer, when she makes a suggestion and which it is, and how she breaks a tie for her story. The model covers these too.
+- Which bolder details are on offer, and when she makes a suggestion and which it is. The model covers these too.
 - The words of your questions and her answers, that they keep their own night's characters, and which reason is given for a closed question. script/asking.tests checks that her no is the same whoever it really is, and that each person's few words match a whisper. The model also plays random games with questions, and inquiries.tests plays four whole ones on the page. That a half admission isn't a confession was checked by eye.
 - That a game with no questions goes as it did before, by the old saves and the model.
 - Which lengths and characters a name may have, the reason that's given for a refusal, and that a name can always be cleared. names.tests has these, and views/naming.tests has the dialog, a reload, a tab that's behind, and the longest names on a small phone.
