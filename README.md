@@ -92,58 +92,67 @@ She may suggest a detail that you told and dropped, even with "I thought of that
 
 ## What's proved
 
-These hold for every way of playing, and for any list of moves in a save.
+These hold for every way of playing, and for any list of moves in a save. "Where the proofs stop", below, has the gaps that they share.
 
 **What was said** (tale.stet, cast.stet)
 
-- Each line that you told, or that she stopped, is the script's line for its detail, filled in with that night's companion and danger, and that night's names.
-- Each correction holds the exact words of a line from an earlier night. They're also how that part went last night, and the story goes back to that detail.
-- The story changes from one night to the next just where she accepted a change. She never objects on the first night, or to a detail that's the same as last time, and that detail is always on offer.
+- Each line that you told, or that she stopped, is the script's line for its detail, with that night's companion, danger and names.
+- When she corrects you, she quotes last night's line for that part, word for word, and the story goes back to that detail.
+- The story changes from one night to the next just where she accepted a change.
+- You can always tell a part like last time. She never objects to that, or to anything on the first night.
 
 **Her answers** (tale.stet, temper.stet, beats.stet, details.stet)
 
 - She accepts a change just if its strain fits that night's room, with the very numbers above.
 - Her hearts are counted as above. She has none for a detail that you never told, and at least one for the version that she heard last.
-- A change counts as her idea just if she has suggested it, and otherwise it's small or big as above. The earlier changes that count against it are tonight's, whether she accepted or stopped them.
+- A change counts as her idea just if she has suggested it, and otherwise it's small or big as above.
+- Each change that you've already tried tonight adds to the strain, whether she accepted or stopped it. Other nights' changes don't.
 - More attachment never makes her readier to accept, and a better mood never makes her less ready. After a hard day, she won't give up a detail with four hearts or more, except for an idea of her own. After a good day she'll take a small change that's the night's first, unless she's clinging to that part or it has all five hearts.
 
 **Your questions** (questions.stet, tale.stet, game.stet)
 
 - A question is open just when the rules above say so. There's at most one a night, and none after night 12 or on the night after a no.
-- She says yes just to a right guess, and no just to a wrong one. A character is known just if she has said yes about it, and the night that's given is one on which she did. The right person is never crossed out.
+- She says yes just to a right guess, and no just to a wrong one. The right person is never crossed out.
+- A character is known just if she has said yes about it, and it's dated to the night on which she did.
 - Her opinion is the one that the rules above give. A new wish becomes that night's idea, and a reminder is of an idea that she really had, on that earlier night.
-- Asking records that one question with her answer, under that night, and leaves the light out. It changes no line, and so no hearts, and it adds no idea but one that she answers with. No other move records a question, so a game has none that isn't among your moves.
+- Each question that you ask is recorded with her answer, under that night, and a game records no others.
+- Asking changes no line and no hearts. It gives her a new idea only if her answer is a new wish.
 
 **Names** (names.stet, tale.stet, game.stet, retelling.stet)
 
-- Names change none of her decisions. Take the names out of any game, and it's at the same point, with the same details told, the same changes accepted and stopped by the same hearts, the same ideas and answers, and the same details in her story. Only the words can differ, and so the night that she quotes.
-- A name is taken just if it's given before the first line of one of your nights, passes the check of its length and characters, and isn't Nell, someone at school, or another animal's name or usual word. That check itself is only tested.
-- It's kept as typed, less the spaces at its ends, for that animal alone and from that night on. Earlier nights keep their names. Naming adds no line, idea or question, and no other move changes a name.
-- No two animals ever go by the same word, ignoring case.
+- Names change none of her decisions. Play the same moves without them, and you get the same changes accepted and stopped, the same hearts, ideas and answers, and the same details in her story. She may quote a different night, since a name changes a line's words.
+- You can give a name only before the first line of one of your nights. It's then refused just if it fails the check of its length and characters, or is Nell, someone at school, or another animal's name or usual word. What that check allows is only tested.
+- A name is kept as typed, less the spaces at its ends, for that animal alone and from that night on. Earlier nights keep their names.
+- Naming adds no line, idea or question, and no other move changes a name.
+- No two animals ever go by the same word.
+
+Names are compared ignoring case, except that the Turkish ı and İ aren't paired with I and i. So "Işık" and "IŞIK" count as two names.
 
 **Moves and saves** (game.stet, app.stet)
 
-- A move is made just if it's one that's open at that point, and a refused move changes nothing. No move alters or removes a line, an idea, a question or an answer.
-- Choosing a detail adds one line, and going on adds none. Telling the rest finishes that night like last time.
-- Loading a save gives the game that its moves make, one after another, so all that was said at an earlier point still stands.
-- A move is added to a save just if it's open and the save is the one that the player was looking at. Nothing writes the save but making a move and beginning a new game.
+- A move is made just if the rules allow it at that point, and a refused move changes nothing. No move alters or removes a line, an idea, a question or an answer.
+- Choosing a detail adds one line. Telling the rest finishes that night like last time. A button that only goes on, such as "Turn out the light", adds nothing.
+- Loading a save makes its moves again, in order, so all that was said still stands. A move that the rules don't allow is skipped, with no warning.
+- A move is added to a save just if the rules allow it, and the save is still the one that you were looking at. Nothing writes the save but making a move and beginning a new game.
 
 **Her ideas and her story** (tale.stet, game.stet, retelling.stet, wall.stet)
 
 - She has at most one idea a night, asked or not. It's her own place or touches her trouble, it's one that she hasn't had before, and the script has words for it.
-- She doesn't tell her story until you've had all thirteen nights. By then, for each of her ideas, the game has stopped at lights out with that as the idea to show.
-- Her story has all six parts, and each is a detail that you told or she suggested, on the night that's given as its source. For one of yours, that's the first night you told it.
-- A detail is credited as her own idea just if you hadn't told it by that night, and never to a night after she had suggested it.
-- Each part is a told version with the most hearts, or else a bolder idea of hers, and she has suggested none that's bolder still. A tie in hearts goes to the version that she heard last.
-- Each detail of her story is marked to be drawn from your line just if you've told it, and otherwise from a suggestion that she made. On your nights, the wall is always marked to be drawn from your lines. What's in the drawings is only tested.
+- She doesn't tell her story until you've had all thirteen nights. By then, the game has stopped at lights out to show each of her ideas.
+- Her story has all six parts, and each is a detail that you told or she suggested. It's only tested that her words for them add nothing new.
+- For each part she takes the told version with the most hearts, or her boldest idea if that's bolder. A tie in hearts goes to the version that she heard last.
+- Each credit is true, and has the right night. "Her own idea" means that she suggested it before you ever told it. "You first told this" means that you told it before she ever suggested it. "She asked for it back" means that you told it, and she then suggested it.
+- Where both of those last two are true, no proof says which is shown. The rule is "she asked for it back", and the page doesn't always keep it (see REVIEWS.md).
+- Her chalk for a detail is set to follow your line if you've told it, and otherwise her suggestion. Your own chalk is always set to follow your line. What then gets drawn is only tested.
 
 ### Where the proofs stop
 
 - **At the screen.** They're about the game that the views are given. That the views draw its lines, quotations, ideas, questions, answers and names is only tested. So is that play.stet passes the right save, and that beginning again forgets only the game that the player was asked about.
+- **At what comes next.** That going on leads to the right next screen is only tested, as is that every night has a lights out at which to ask.
 - **At the script and the calendar.** The claims read the same tables of lines, details, days and who stands for whom as the code does, and fill in blanks with the same function. What's in those tables, and that the right name goes in each blank, is only tested.
 - **At one version of the page.** A save holds moves and not their results, so no proof says that a later version replays it alike. Changing a number in the strain, the room or the hearts breaks a claim, and the tests below hold the rest.
-- **At the browser's storage.** A save that's edited by hand is replayed by the rules, but nobody need have seen its moves. Nothing locks it against another tab. A browser that's killed can lose its last minute of moves.
-- **At calls that return.** Nothing proves that the page never panics. Some indexes, ranges and sums are checked at run time, mostly in the drawings and the views. So are that a night has had at most six changes, that her story and her opinions are only asked for after a whole night, and that a part has the detail that she wishes for. A save's shape is checked when it's read.
+- **At the browser's storage.** No proof says that the browser keeps a save. If its storage is full or blocked, the page says so and plays on unsaved. If it's killed, it can lose its last minute of moves, which may be several nights. Nothing locks a save against another tab, or against being edited by hand.
+- **At a panic.** Nothing proves that the page never panics, and the proofs only cover moves that don't. Some indexes, ranges and sums are checked as it runs, mostly in the drawings and the views. It also checks as it runs that a night has had at most six changes, that her story and her opinions are only asked for after a whole night, and that a part has the detail that she wishes for. A save's shape is checked when it's read.
 
 ## What's only tested
 
