@@ -36,3 +36,29 @@ I saw each of these, and don't count them as bugs.
 3. **Should "ignoring case" cover Turkish?** With Fox named "Işık", Owl can be "IŞIK", and likewise "İpek" and "ipek". "PRİYA" and "MARNİE" are taken too. Other pairs, such as "Straße" and "STRASSE", are refused.
 4. **Should a name that only looks like a forbidden one be refused?** "Mr  Bell" with two spaces and "Mr-Bell" are taken, and one animal can be "O'Malley" while another is "O’Malley". "Dragon" is taken as well, which gives "The Dragon wanted to snatch Dragon away".
 5. **Should other spaces and hyphens count?** A no-break space, the wide space that a Japanese keyboard types, and the hyphen U+2010 are each refused inside a name. The reason given is "A name can only have letters, spaces, hyphens and apostrophes", which the name seems to meet. The invisible joiners in some Persian and Sinhala names are refused too.
+
+## 2027-01-09, of 8572372
+
+No new bug. The caption bug above is still there: its steps still give "You first told this on the first Tuesday".
+
+### What I tried
+
+The last review played the rules through, so I read them and the whole script, and spent the time on how the page is used. All of this was on the released page, in Chromium.
+
+- **Touch and slow double clicks.** A double click or tap on "Tuck her in", up to 0.45 s apart, keeps the morning. "Forget these nights" never appears under "Start over", at 18 sizes. The ticket's phone case holds on a touch screen.
+- **The keyboard alone.** Naming, a correction, a guess and starting over, a held Enter, and a name typed through a Japanese input method.
+- **A tab whose game is swapped under it.** 110 times, with the notebook, the naming dialog, the questions or nothing open, another tab saved a different game. The words, the chalk and the notebook always matched a fresh load. Two tabs that clicked at once, 15 times, always ended up agreeing.
+- **Panics.** 41 saves of up to 1,500 random moves, most of them not allowed, and then 1,640 random clicks and keys in all. Nothing panicked or stuck, and a reload always showed the same game.
+- **Storage that comes back.** After three unsaved nights, the first move with room saved them all. A second and a third damaged save are kept too, as `bookmark.unread.2` and `.3`.
+- **Other ways of seeing it.** Large text, small windows, forced colours, a right-to-left name, and a processor six times slower, on which a press took at most 0.2 s. I looked at her chalk and the morning for each trouble. I had no real screen reader, and no other browser.
+
+### For the owner to decide
+
+I saw each of these, and don't count them as bugs.
+
+1. **Should "Begin again" ask first, as "Start over" does?** It appears where the last night's button has just been pressed eight times. One more tap, 0.6 s after "Tuck her in", wiped the morning and the notebook, and nothing on the page brings them back.
+2. **Should her own telling be kept?** After "Say nothing, and wait", her six lines and their credits can't be read again, and after "Tuck her in", nor can what she took from them. README.md says that the notebook has "her remarks" and "every past telling", but it stops at night 13. It hasn't her greetings either.
+3. **Should the page fit large text?** With the browser's text at 150% on a phone of 360 by 640, a reason with nine choices leaves 81 pixels for the story, about two lines. The page is also wider than the screen, and a choice breaks as "somethin / g". At 200% on 390 by 844, the story has 48 pixels.
+4. **Should "couldn't be saved" stay in sight, and off the buttons?** With storage full at 360 by 640, the notice covers most of "Turn out the light". Once dismissed, it didn't come back. I played from night 3 to night 5 with no sign of trouble, and a reload opened at night 3.
+5. **Should a save with a skipped move say so?** README.md names this gap. I took one first-night line out of a night 10 save by hand, and it opened on night 1 with no notice. I found no way to get such a save by playing.
+6. **Should right-to-left names be set apart from the English around them?** George in Hebrew, ג'ורג', is taken, but in your line its last apostrophe is drawn before its first letter. Typed with Hebrew's own apostrophe, U+05F3, it's refused.
