@@ -1,4 +1,4 @@
-import test_tabs { BrowserTab, css }
+import test_tabs { BrowserTab, css, wait }
 
 import ../browsing { choose, fortnight, last_said, on_the_wall, open_game, press }
 import ../details { Detail, Part, Trouble }
@@ -90,6 +90,22 @@ test "a double click on the last night doesn't wipe the ending unread" {
   tab.click("Tuck her in")
   tab.click("Begin again, with a different trouble")
   expect tab.count(css(".outcome")) == 1
+}
+
+test "tapping on where you tucked her in leaves the game at the school gate" {
+  tab = open_game(:guilty, fortnight(:guilty, []) + List.filled(7, Move.go_on))
+  tab.resize(360, 640)
+  tab.hover("Tuck her in")
+  for _ in 0..6 {
+    tab.pointer_down()
+    tab.pointer_up()
+    wait(600ms)
+  }
+
+  for _ in 0..2 {
+    expect tab.texts(css(".bedside > header > div > h2")) == ["Monday at the school gate"]
+    tab.reload()
+  }
 }
 
 // She has suggested holding hands, so her story has the companion's name in its rescue.
