@@ -1,3 +1,5 @@
+import widgets/dialog
+
 import ./calendar { her_night }
 import ./names { Names }
 import ./picture/mural { ChalkFilter, Mural }
@@ -9,6 +11,9 @@ import ./wall
 
 // Nothing writes the saved game but making a move, and beginning a new game.
 claim never uses Storage.set except [play.make, play.begin]
+
+// A game is only ever begun in place of another after the player has said yes to a question.
+claim before play.begin(shown) { shown is none or dialog.confirm returned true }
 
 // This is on the wall until the player begins.
 const sample = wall.yours([:fox, :sea, :dragon, :watching, :wave, :light_on])

@@ -1,5 +1,5 @@
 import json
-import test_tabs { BrowserTab, open_tab, wait }
+import test_tabs { BrowserTab, css, open_tab, wait }
 
 import ./browsing { fortnight, nights, open_game, press, store_game }
 
@@ -52,6 +52,49 @@ test "no way of beginning forgets what another tab played after the player was a
   if way == :notebook or not is_heard { press(tab, button) }
   expect saved_in(tab) == theirs and not tab.is_visible(button)
   expect tab.is_visible("night 3 of 14")
+}
+
+// Opens a finished game, and goes as far as the button that offers to forget it.
+fn about_to_ask(way: WayToBegin, width: Int, height: Int) -> (BrowserTab, Text) {
+  tab = open_game(:guilty, fortnight(:guilty, []) + List.filled(8, Move.go_on))
+  tab.resize(width, height)
+  if way == :morning { return (tab, "Begin again, with a different trouble") }
+  for label in ["Notebook", "How it works"] { press(tab, label) }
+  (tab, "Start over")
+}
+
+// The smallest of these are phones with large text, which has the same effect as fewer pixels.
+const windows: List<(Int, Int)> = [
+  (195, 422), (240, 427), (160, 284), (427, 240), (320, 180), (360, 640), (640, 360), (1280, 800),
+  (1024, 1366), (1080, 1500), (1080, 1920),
+]
+
+test "in any window, the question is clear of the button that asks it, so no one spot does both" {
+  set_time_limit(3m)
+  (width, height) = each(windows)
+  (tab, button) = about_to_ask(each(WayToBegin.morning, WayToBegin.notebook), width, height)
+  tab.hover(button)
+
+  // The further down the page is scrolled, the higher the button is.
+  tab.scroll_by(button, 0.0, 9999.0)
+  wait(1s)
+  pressed = tab.bounding_box(button)
+  press(tab, button)
+  expect not tab.bounding_box(css("dialog.confirm")).overlaps(pressed)
+}
+
+test "pressing Enter again and again, or holding it, forgets nothing" {
+  (tab, button) = about_to_ask(each(WayToBegin.morning, WayToBegin.notebook), 360, 640)
+  before = stored_text(tab)
+  is_held = each(false, true)
+  tab.focus(button)
+  if is_held { tab.key_down("enter") }
+  for _ in 0..6 {
+    wait(600ms)
+    if is_held { tab.key_repeat("enter") } else { tab.press("enter") }
+  }
+
+  expect stored_text(tab) == before
 }
 
 const lost_notice = "Your saved game couldn't be read, so this will be a new one."
