@@ -6,7 +6,7 @@ Something is wrong at school, and Nell, who is six, won't say what. For thirteen
     stet test           # needs Node 22.15 or later, and Chromium
     stet release        # writes the site to site/dist
 
-Each night, pick one way to tell each of the story's six parts. Before the first line you may give Fox, Bear or Owl a name, and at lights out you may ask her one thing. The notebook has her remarks, your questions, who's who, every past telling and some advice. The game is saved in the browser after each move. If another tab has played on, a click in a tab that's behind only brings it up to date. So does saying yes to a "Start over?" that was asked before then. There are three different troubles, and what helps with one is the wrong lesson for another.
+Each night, pick one way to tell each of the story's six parts. Before the first line you may give Fox, Bear or Owl a name, and at lights out you may ask her one thing. The notebook has her remarks, your questions, who's who, every past telling and some advice. The game is saved in the browser after each move. If another tab has played on, a click in a tab that's behind only brings it up to date. So does saying yes to a "Start over?" or a "Begin again?" that was asked before then. There are three different troubles, and what helps with one is the wrong lesson for another.
 
 It's written in Stet, whose pages are experimental. It has only been tried in Chromium.
 
@@ -83,6 +83,8 @@ She may suggest a detail that you told and dropped, even with "I thought of that
 
 **The morning says what you found, and what she needed.** For each character, it gives the night on which you worked it out, or says that you never did. It names the three things that she needed, and says whether her story had each, had its first step, or had neither. Each of those has its own sentence at the gate, but only the thing itself adds to the count and the title.
 
+**A game is forgotten only when you say yes to a question about that very game.** "Start over" in the notebook and "Begin again" at the school gate both ask first, and backing out changes nothing. The question opens clear of the button that asked it, with the focus on "Cancel". So tapping on in one spot, or pressing Enter again and again, never forgets a game.
+
 **A saved game opens where it was,** with the same lines, answers, suggestions, questions, names and credits. A game with no questions goes just as it did before you could ask any, and likewise a game with no names.
 
 - A save needs no version yet. Whoever first changes a number, a day or a line must keep the past of games under way.
@@ -134,6 +136,7 @@ Names are compared ignoring case, except that the Turkish ı and İ aren't paire
 - Choosing a detail adds one line. Telling the rest finishes that night like last time. A button that only goes on, such as "Turn out the light", adds nothing.
 - Loading a save makes its moves again, in order, so all that was said still stands. A move that the rules don't allow is skipped, with no warning.
 - A move is added to a save just if the rules allow it, and the save is still the one that you were looking at. Nothing writes the save but making a move and beginning a new game.
+- The page only begins a game in place of another after you've said yes to a question. That it's the game you were asked about is only tested.
 
 **Her ideas and her story** (tale.stet, game.stet, retelling.stet, wall.stet)
 
@@ -170,7 +173,7 @@ Names are compared ignoring case, except that the Turkish ı and İ aren't paire
 - That her chalk comes from what was said. The drawings for her suggestions name the things in them. mural.tests puts all 21 in her story untold, and checks those names and any writing against her suggestion, wherever her story is drawn. It also checks that she draws as you did once you've told it, for her three places, the nine braver details and the mended star.
 - That the welcome says when a save can't be read. play.tests cuts one off, and garbles it, at each of its characters.
 - That every trouble can be fully answered, from any first reason, rescue and ending.
-- What the page shows. saves.tests sees each of her 21 suggestions on the screen at lights out. playthrough.tests plays whole games, and checks each quotation against the lines that were on the screen on the night she names, and her story and its words against the wall, your lines and her suggestions. play.tests tries each way of beginning a game while another tab plays. Other page tests cover the drawings, the notebook, the ending, reloads, two tabs, a tab that has fallen behind, double clicks and a small phone.
+- What the page shows. saves.tests sees each of her 21 suggestions on the screen at lights out. playthrough.tests plays whole games, and checks each quotation against the lines that were on the screen on the night she names, and her story and its words against the wall, your lines and her suggestions. play.tests tries each way of beginning a game while another tab plays, and that neither one spot nor the Enter key can both ask and say yes, in eleven sizes of window. Other page tests cover the drawings, the notebook, the ending, reloads, two tabs, a tab that has fallen behind, double clicks and a small phone.
 
 Whether she puts those words together to mean the same as you did, and whether the drawings look right and show what their names say, were only checked by eye.
 

@@ -206,6 +206,15 @@ dialog.notebook { width: min(34rem, 100vw); max-width: none; scrollbar-color: va
 .notebook dl { display: block; }
 .notebook dd { margin: 0.15rem 0 1rem; color: var(--cream); font: 1.05rem/1.4 var(--font-story); }
 
+/* "Begin again" and "Start over" are at the foot of the window, or lower than 44rem in a very tall
+   one. Their question keeps above both, so that tapping on in one spot can't answer it. */
+dialog.confirm {
+  --above: clamp(0px, 100dvh - 22rem, 5.5rem);
+  --below: max(5.5rem, 100dvh - 70rem);
+  inset-block: var(--above) var(--below);
+  max-height: calc(100dvh - var(--above) - var(--below));
+}
+
 /* In a tall window the picture goes on top, and takes what the words can spare. */
 @media (orientation: portrait) {
   .bedroom { grid-template: min(86vw, max(33dvh, 100dvh - 34rem)) minmax(0, 1fr) / minmax(0, 1fr); min-height: 40rem; }

@@ -1,6 +1,7 @@
 // The game that's being played. It's kept in the browser, and is the same in every tab.
 import json { Json }
 import storage
+import widgets/dialog
 
 import ./details { Trouble }
 import ./game { Game, Move, Save }
@@ -60,4 +61,21 @@ pub fn begin(shown: Save?) {
   @bookmark.change(it => {
     if it.save == shown { it.save = Save { trouble } }
   })
+}
+
+// Asks whether to forget this game, and begins another if so. Returns the player's answer.
+pub fn ask_to_begin(question: Str) -> ignorable Bool {
+  // The second half of a double click isn't a wish to begin again.
+  if pause.running { return false }
+
+  // Another tab may play on while the question is open.
+  shown = copy @saved
+  is_agreed = await dialog.confirm(
+    question,
+    detail: "These nights will be forgotten, and something different will be wrong at school.",
+    accept: "Forget these nights",
+    is_destructive: true,
+  )
+  if is_agreed { begin(shown) }
+  is_agreed
 }

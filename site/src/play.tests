@@ -13,7 +13,8 @@ fn about_to_begin(way: WayToBegin) -> (BrowserTab, Text) {
     :welcome => (open_tab("/"), "Go upstairs")
     :morning => {
       tab = open_game(:guilty, fortnight(:guilty, []) + List.filled(8, Move.go_on))
-      (tab, "Begin again, with a different trouble")
+      tab.click("Begin again, with a different trouble")
+      (tab, "Forget these nights")
     }
     :notebook => {
       tab = open_game(:guilty, nights(2))
@@ -49,7 +50,7 @@ test "no way of beginning forgets what another tab played after the player was a
   wait(1s)
 
   // A tab that hears of it draws their game, and only an open question keeps its button.
-  if way == :notebook or not is_heard { press(tab, button) }
+  if way != :welcome or not is_heard { press(tab, button) }
   expect saved_in(tab) == theirs and not tab.is_visible(button)
   expect tab.is_visible("night 3 of 14")
 }
@@ -95,6 +96,29 @@ test "pressing Enter again and again, or holding it, forgets nothing" {
   }
 
   expect stored_text(tab) == before
+}
+
+test "backing out of the question changes nothing" {
+  (tab, button) = about_to_ask(each(WayToBegin.morning, WayToBegin.notebook), 360, 640)
+  before = (tab.screen(), stored_text(tab))
+  for is_by_key in [true, false] {
+    press(tab, button)
+    expect tab.is_visible("Forget these nights")
+    if is_by_key { tab.press("escape") } else { tab.click("Cancel") }
+    wait(400ms)
+    expect (tab.screen(), stored_text(tab)) == before
+  }
+}
+
+test "a yes at the school gate only catches up with a game that another tab has since begun" {
+  (first, button) = about_to_ask(:morning, 360, 640)
+  second = open_tab("/")
+  for tab in [first, second] { press(tab, button) }
+  press(second, "Forget these nights")
+  press(second, "Owl")
+  press(first, "Forget these nights")
+  expect saved_in(first) == Save { trouble: :left_out, moves: [:tell(:owl)] }
+  expect first.count(css(".line")) == 1 and first.screen() == second.screen()
 }
 
 const lost_notice = "Your saved game couldn't be read, so this will be a new one."

@@ -50,7 +50,7 @@ pub view Bedside(game: Game) {
         label={if count < part_count { "And then?" } else { "Say nothing, and wait" }}
       />
       :talking => <GoOn label="Tuck her in"/>
-      :morning => <button class="primary" on.click={play.begin(play.saved)}>
+      :morning => <button class="primary" on.click={await play.ask_to_begin("Begin again?")}>
         "Begin again, with a different trouble"
       </button>
     }

@@ -81,6 +81,7 @@ test "beginning again clears the wall and brings the next trouble" {
   tab = open_morning(:left_out, [])
   expect tab.texts(css(".outcome")) == ["Somewhere safe to land"]
   press(tab, "Begin again, with a different trouble")
+  press(tab, "Forget these nights")
   expect tab.texts(css("h2")) == ["Monday night 1 of 14"] and on_the_wall(tab, "fresh").is_empty()
   expect tab.has_text(css(".today"), "yellow hat")
 }
@@ -89,7 +90,7 @@ test "a double click on the last night doesn't wipe the ending unread" {
   tab = open_game(:left_out, fortnight(:left_out, []) + List.filled(7, Move.go_on))
   tab.click("Tuck her in")
   tab.click("Begin again, with a different trouble")
-  expect tab.count(css(".outcome")) == 1
+  expect tab.count(css(".outcome")) == 1 and tab.count(css("dialog")) == 0
 }
 
 test "tapping on where you tucked her in leaves the game at the school gate" {

@@ -24,18 +24,7 @@ pub view Notebook(game: Game, on.close) {
   var section = Section.clues
 
   fn start_over() {
-    // Another tab may play on while the question is open.
-    shown = copy play.saved
-    detail = "These nights will be forgotten, and something different will be wrong at school."
-    if await dialog.confirm(
-      "Start over?",
-      detail: detail,
-      accept: "Forget these nights",
-      is_destructive: true,
-    ) {
-      play.begin(shown)
-      await on.close()
-    }
+    if await play.ask_to_begin("Start over?") { await on.close() }
   }
 
   <dialog.Sheet side={:right} class="notebook" aria-label="Notebook" on.close={on.close()}>
