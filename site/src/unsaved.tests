@@ -1,7 +1,8 @@
 // What the player is told while the browser won't keep their game.
-import test_tabs { css }
+import random
+import test_tabs { BrowserTab, css, open_tab, role, wait }
 
-import ./browsing { is_in_view, next_night, nights, open_game, press }
+import ./browsing { give_name, is_in_view, next_night, nights, open_game, press }
 
 with test_tabs
 
@@ -23,4 +24,66 @@ test "full storage is said in sight, clear of the button, until the game is save
   expect not tab.is_visible(notice)
   tab.reload()
   expect tab.is_visible("night 6 of 14") and not tab.is_visible(notice)
+}
+
+type Step = play_on | refused_name | start_over | fill | make_room | reload | play_elsewhere
+
+// Some come more often, so that there's often something to lose.
+const steps = Step.all[..] + [Step.play_on, :play_on, :fill]
+
+fn play_on(tab: BrowserTab) {
+  press(tab, css("footer .primary, footer .choice:first-child"))
+}
+
+fn take_step(tab: BrowserTab, other: BrowserTab, step: Step) {
+  match step {
+    :play_on => play_on(tab)
+    :refused_name => if tab.is_visible("Give a name") {
+      give_name(tab, "fox", "R2D2")
+      press(tab, "Never mind")
+    }
+    :start_over => for label in ["Notebook", "How it works", "Start over", "Forget these nights"] {
+      press(tab, label)
+    }
+    :fill | :make_room => tab.set_storage_full(step == :fill)
+    :reload => tab.reload()
+    :play_elsewhere => play_on(other)
+  }
+}
+
+test "whatever happens, the page has its one notice just while a reload would lose something" {
+  set_time_limit(3m)
+  var rng = random.new(each(0..6))
+  tab = open_game(:guilty, nights(2))
+  other = open_tab("/")
+  for _ in 0..25 {
+    step = steps[rng.below(steps.size)]
+    take_step(tab, other, step)
+    other.reload()
+    would_lose = other.texts(css(".bedside")) != tab.texts(css(".bedside"))
+    expect tab.texts(role(:alert)) == if would_lose { [notice] } else { [] }
+  }
+}
+
+test "the notice covers nothing and nothing covers it, on any screen or over any dialog" {
+  set_time_limit(3m)
+  (width, height) = each((360, 640), (640, 360), (1280, 800), (195, 422))
+  tab = open_game(:guilty, nights(2))
+  tab.resize(width, height)
+  tab.set_storage_full(true)
+  for (label, in_front) in [
+    ("Tell it all like last time", "footer"), ("Turn out the light", "footer"),
+    ("Ask her one thing", "footer"), ("Never mind", "footer"), ("Good night, Nell", "footer"),
+    ("Give a name", ".naming"), ("Never mind", "footer"), ("Notebook", ".notebook"),
+    ("How it works", ".notebook"), ("Start over", ".confirm"),
+  ] {
+    press(tab, label)
+    tab.scroll_by(css(in_front), 0.0, 9999.0)
+    wait(1s)
+    strip = tab.bounding_box(css(".unsaved"))
+    expect tab.texts(css(".unsaved")) == [notice]
+      and not tab.overflows_horizontally(css(".unsaved"))
+    expect strip.y == 0.0 and strip.width == F64(width) and strip.height < F64(height) / 4.0
+    expect tab.bounding_boxes(css(".bedroom, dialog")).all(it => it.y >= strip.height - 0.5)
+  }
 }
