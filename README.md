@@ -85,6 +85,11 @@ She may suggest a detail that you told and dropped, even with "I thought of that
 
 **A game is forgotten only when you say yes to a question about that very game.** "Start over" in the notebook and "Begin again" at the school gate both ask first, and backing out changes nothing. The question opens clear of the button that asked it, with the focus on "Cancel". So tapping on in one spot, or pressing Enter again and again, never forgets a game.
 
+**While your latest move is unsaved, the page says so,** whether storage is full or blocked. "This game isn't being saved on this device." has the top of the window to itself, above the notebook and the dialogs too. It can't be dismissed, and it's the only such notice.
+
+- You can play on. The first move that finds room saves all of them, and the notice goes.
+- If another tab saves meanwhile, or the save is cleared, this tab neither overwrites that nor drops its own moves. It goes on unsaved, with the notice, until it's reloaded.
+
 **A saved game opens where it was,** with the same lines, answers, suggestions, questions, names and credits. A game with no questions goes just as it did before you could ask any, and likewise a game with no names.
 
 - A save needs no version yet. Whoever first changes a number, a day or a line must keep the past of games under way.
@@ -172,6 +177,7 @@ Names are compared ignoring case, except that the Turkish ı and İ aren't paire
 - That what she took from the story leans on no untold line. lessons.tests holds each lesson and confession against all 39 lines. Unless she's sure to have heard it, it may share no telling word with one, whatever its ending, and no three words in a row. The test lists the phrases that do so by chance and stand alone, such as "Mr Bell isn't hunting for me". It can't see a borrowing that's put in wholly different words.
 - That her chalk comes from what was said. The drawings for her suggestions name the things in them. mural.tests puts all 21 in her story untold, and checks those names and any writing against her suggestion, wherever her story is drawn. It also checks that she draws as you did once you've told it, for her three places, the nine braver details and the mended star.
 - That the welcome says when a save can't be read. play.tests cuts one off, and garbles it, at each of its characters.
+- That the page says when a game is unsaved. unsaved.tests draws runs of moves, reloads, another tab and storage that fills and empties, and checks that the notice is clear of the page and its dialogs.
 - That every trouble can be fully answered, from any first reason, rescue and ending.
 - What the page shows. saves.tests sees each of her 21 suggestions on the screen at lights out. playthrough.tests plays whole games, and checks each quotation against the lines that were on the screen on the night she names, and her story and its words against the wall, your lines and her suggestions. play.tests tries each way of beginning a game while another tab plays, and that neither one spot nor the Enter key can both ask and say yes, in eleven sizes of window. Other page tests cover the drawings, the notebook, the ending, reloads, two tabs, a tab that has fallen behind, double clicks and a small phone.
 

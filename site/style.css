@@ -206,10 +206,27 @@ dialog.notebook { width: min(34rem, 100vw); max-width: none; scrollbar-color: va
 .notebook dl { display: block; }
 .notebook dd { margin: 0.15rem 0 1rem; color: var(--cream); font: 1.05rem/1.4 var(--font-story); }
 
+/* While the game is unsaved, a notice has the top of the window to itself. The page scrolls below it,
+   and dialogs open below it. */
+
+.unsaved { anchor-name: --unsaved; padding: 0.3rem 0.5rem; background: var(--rose); color: var(--night); font-size: 0.85rem; line-height: 1.2; text-align: center; }
+body:has(.unsaved) { display: flex; flex-direction: column; height: 100dvh; }
+.unsaved ~ .bedroom { flex: 1; grid-template-rows: minmax(20rem, 1fr); min-height: 0; overflow-y: auto; }
+
+@supports (anchor-name: --unsaved) {
+  body:has(.unsaved) { --notice: anchor-size(--unsaved height); }
+}
+
+dialog, dialog::backdrop { top: var(--notice, 0px); }
+dialog.naming { max-height: calc(100% - 2rem - var(--notice, 0px)); }
+
+/* The sheet sets its own height, inline. */
+dialog.notebook { height: calc(100% - var(--notice, 0px)) !important; }
+
 /* "Begin again" and "Start over" are at the foot of the window, or lower than 44rem in a very tall
    one. Their question keeps above both, so that tapping on in one spot can't answer it. */
 dialog.confirm {
-  --above: clamp(0px, 100dvh - 22rem, 5.5rem);
+  --above: clamp(var(--notice, 0px), 100dvh - 22rem, 5.5rem);
   --below: max(5.5rem, 100dvh - 70rem);
   inset-block: var(--above) var(--below);
   max-height: calc(100dvh - var(--above) - var(--below));
@@ -217,7 +234,8 @@ dialog.confirm {
 
 /* In a tall window the picture goes on top, and takes what the words can spare. */
 @media (orientation: portrait) {
-  .bedroom { grid-template: min(86vw, max(33dvh, 100dvh - 34rem)) minmax(0, 1fr) / minmax(0, 1fr); min-height: 40rem; }
+  .bedroom { --picture: min(86vw, max(33dvh, 100dvh - 34rem)); grid-template: var(--picture) minmax(0, 1fr) / minmax(0, 1fr); min-height: 40rem; }
+  .unsaved ~ .bedroom { grid-template-rows: minmax(4rem, 1fr) calc(max(100dvh, 40rem) - var(--picture)); }
 }
 
 @media (max-width: 36rem), (max-height: 32rem) {

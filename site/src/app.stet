@@ -19,6 +19,9 @@ claim before play.begin(shown) { shown is none or dialog.confirm returned true }
 const sample = wall.yours([:fox, :sea, :dragon, :watching, :wave, :light_on])
 
 view Page() {
+  if play.is_unsaved {
+    <p class="unsaved" role="alert">"This game isn't being saved on this device."</p>
+  }
   <main class="bedroom dark">
     <div class="picture">
       <Room nell={play.current.map(game => pose.of(game)) else :listening}>

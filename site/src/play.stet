@@ -16,9 +16,10 @@ fn read_bookmark(text: Str) -> Bookmark? {
   json.decode_strict<Bookmark>(text) catch _ { none }
 }
 
-live bookmark = storage.slot("bookmark", Bookmark {}, from_text: read_bookmark)
+live bookmark = storage.slot("bookmark", Bookmark {}, from_text: read_bookmark, shows_notice: false)
 
 pub live is_save_lost = @bookmark.is_unreadable
+pub live is_unsaved = @bookmark.has_failed
 
 // These are none until the player begins.
 pub live saved = @bookmark.value.save

@@ -2,7 +2,7 @@
 import random
 import test_tabs { BrowserTab, css, open_tab, role, wait }
 
-import ./browsing { give_name, is_in_view, next_night, nights, open_game, press }
+import ./browsing { give_name, is_in_view, next_night, nights, open_game, press, store_game }
 
 with test_tabs
 
@@ -22,6 +22,18 @@ test "full storage is said in sight, clear of the button, until the game is save
   tab.set_storage_full(false)
   press(tab, "Good night, Nell")
   expect not tab.is_visible(notice)
+  tab.reload()
+  expect tab.is_visible("night 6 of 14") and not tab.is_visible(notice)
+}
+
+test "an unsaved game and another tab's saved one are both kept" {
+  tab = open_game(:guilty, nights(2))
+  tab.set_storage_full(true)
+  press(tab, "Tell it all like last time")
+  tab.set_storage_full(false)
+  store_game(tab, :left_out, nights(5))
+  press(tab, "Turn out the light")
+  expect tab.is_visible("night 3 of 14") and tab.is_visible(notice)
   tab.reload()
   expect tab.is_visible("night 6 of 14") and not tab.is_visible(notice)
 }
@@ -56,12 +68,22 @@ test "whatever happens, the page has its one notice just while a reload would lo
   var rng = random.new(each(0..6))
   tab = open_game(:guilty, nights(2))
   other = open_tab("/")
+  var would_lose = false, is_overtaken = false
   for _ in 0..25 {
     step = steps[rng.below(steps.size)]
+    before = tab.stored(:local, "bookmark")
     take_step(tab, other, step)
+
+    // Once another tab has saved first, this one saves nothing more, even if both made the same
+    // move.
+    if step == :play_elsewhere and would_lose and tab.stored(:local, "bookmark") != before {
+      is_overtaken = true
+    }
+
+    if step == :reload { is_overtaken = false }
     other.reload()
     would_lose = other.texts(css(".bedside")) != tab.texts(css(".bedside"))
-    expect tab.texts(role(:alert)) == if would_lose { [notice] } else { [] }
+    expect tab.texts(role(:alert)) == if would_lose or is_overtaken { [notice] } else { [] }
   }
 }
 
@@ -84,6 +106,8 @@ test "the notice covers nothing and nothing covers it, on any screen or over any
     expect tab.texts(css(".unsaved")) == [notice]
       and not tab.overflows_horizontally(css(".unsaved"))
     expect strip.y == 0.0 and strip.width == F64(width) and strip.height < F64(height) / 4.0
-    expect tab.bounding_boxes(css(".bedroom, dialog")).all(it => it.y >= strip.height - 0.5)
+    for box in tab.bounding_boxes(css(".bedroom, dialog")) {
+      expect box.y >= strip.height - 0.5 and box.y + box.height <= F64(height) + 0.5
+    }
   }
 }
