@@ -1,6 +1,8 @@
 import test_tabs { BrowserTab, css, wait }
 
-import ../browsing { choose, fortnight, last_said, on_the_wall, open_game, press }
+import ../browsing {
+  ask, choose, fortnight, last_said, next_night, on_the_wall, open_game, press, until_dark,
+}
 import ../details { Detail, Part, Trouble }
 import ../game { Move }
 
@@ -198,6 +200,40 @@ test "a detail that you told and dropped before she suggested it isn't called he
   reason = hear_part(tab, :reason, 6)
   expect reason.suggestion == "Nell: What if the Dragon has lost something, and it's only looking?"
   expect reason.source == "You had told this, and she asked for it back on the first Saturday"
+}
+
+test "she's said to have asked for it back, whether or not you then told it again" {
+  (changes, credit) = each(
+    (
+      [(2, Detail.searching), (3, :wicked), (7, :searching)].list(),
+      "You had told this, and she asked for it back on the first Saturday",
+    ),
+    (
+      [(2, Detail.searching), (3, :wicked)].list(),
+      "You had told this, and she asked for it back on the first Saturday",
+    ),
+    ([(2, Detail.searching)].list(), "You first told this on the first Tuesday"),
+    ([(7, Detail.searching)].list(), "Her own idea, from the first Saturday"),
+  )
+  reason = hear_part(open_game(:guilty, fortnight(:guilty, changes)), :reason, 6)
+  expect reason.line == "Nell: And it was looking and looking for its star."
+  expect reason.source == credit
+}
+
+test "a wish that she made in answer to you counts as asking for it back" {
+  tab = open_game(:guilty, until_dark(1))
+  ask(tab, ["Who is the Dragon like?", "Mr Bell"])
+  for reason in ["It's lost something", "It's just wicked"] {
+    next_night(tab, ["Fox", "Over the sea", "The Dragon", reason])
+  }
+
+  for _ in 4..=5 { next_night(tab) }
+  expect ask(tab, ["The reason"]).contains("has lost something")
+  next_night(tab, ["Fox", "Over the sea", "The Dragon", "It's lost something"])
+  for _ in 7..=13 { next_night(tab) }
+  press(tab, "Good night, Nell")
+  expect hear_part(tab, :reason, 5).source
+    == "You had told this, and she asked for it back on the first Friday"
 }
 
 test "she may claim an ending that you told and dropped, and it's offered as her idea" {
