@@ -9,7 +9,7 @@ import ./details { Detail, Part, Trouble }
 import ./names { Animal }
 import ./people { Character, Person }
 import ./questions { Exchange, Question, Topic }
-import ./retelling
+import ./retelling { Piece }
 import ./tale { Tale }
 
 // Your thirteen days: the mood, and any part that she wonders about (+) or clings to (-).
@@ -213,20 +213,28 @@ fn Model.give_opinion(edit self, topic: Topic) -> questions.Answer {
   :suggests(wish)
 }
 
-// Her detail for this part and the night it's credited to. That's the night it first came up, or
-// for an idea that's bolder than what she loves best, the night she suggested it.
-fn Model.her_version(self, part: Part) -> (Int, Detail) {
+// What she loves best for this part, or an idea of hers that's bolder.
+fn Model.her_version(self, part: Part) -> Detail {
   var kept = @latest(part) else panic("nothing was told")
   for (_, told) in @told.reversed() {
     if told.part == part and @hearts[Int(told)] > @hearts[Int(kept)] { kept = told }
   }
 
-  var source = ((@told + @ideas).filter(it => it.1 == kept).map(it => it.0).min() else 0, kept)
-  for (night, idea) in @ideas {
-    if idea.part == part and boldness(idea) > boldness(source.1) { source = (night, idea) }
+  for (_, idea) in @ideas {
+    if idea.part == part and boldness(idea) > boldness(kept) { kept = idea }
   }
 
-  source
+  kept
+}
+
+fn Model.credit(self, detail: Detail) -> Piece {
+  first_told = @told.first_where(it => it.1 == detail)?.0
+  match (first_told, @ideas.first_where(it => it.1 == detail)?.0) {
+    (some(told), some(night)) if told <= night => Piece { detail, source: :asked_back, night }
+    (_, some(night)) => Piece { detail, source: :her_idea, night }
+    (some(night), none) => Piece { detail, source: :your_telling, night }
+    (none, none) => panic("nobody brought it up")
+  }
 }
 
 // These are all spelled as a name may be, so only who else has one can rule it out.
@@ -300,8 +308,7 @@ fn play_both(
   expect tale.is_finished()
   expect tale.beats.map(beat => (Int(beat.line.night), beat.line.detail)) == model.told
   expect tale.ideas.map(idea => (Int(idea.night), idea.detail)) == model.ideas
-  expect retelling.her_story(tale).map(piece => (Int(piece.night), piece.detail))
-    == Part.all.map(part => model.her_version(part))
+  expect retelling.her_story(tale) == Part.all.map(part => model.credit(model.her_version(part)))
   expect tale.exchanges == model.exchanges
   tale
 }

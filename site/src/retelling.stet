@@ -66,6 +66,13 @@ spec fn is_fairly_credited(piece: Piece, tale: Tale) -> Bool {
   not had_suggested and (piece.source == :her_idea) != had_told
 }
 
+// If she ever suggested it, the credit says so and names that night, whatever you told after it.
+spec fn gives_her_her_due(piece: Piece, tale: Tale) -> Bool {
+  every idea in tale.ideas {
+    if idea.detail == piece.detail { piece.source != :your_telling and piece.night == idea.night }
+  }
+}
+
 pub fn her_story(tale: Tale) -> List<Piece> {
   require tale.beats.size >= part_count
 
@@ -74,6 +81,7 @@ pub fn her_story(tale: Tale) -> List<Piece> {
   claim every i, piece in result { Int(piece.detail.part) == i and has_real_source(piece, tale) }
   claim every piece in result { is_her_choice(piece, tale) }
   claim every piece in result { is_fairly_credited(piece, tale) }
+  claim every piece in result { gives_her_her_due(piece, tale) }
 
   // The page says "You first told this" of the night.
   claim every piece in result {
@@ -112,7 +120,7 @@ fn piece_for(tale: Tale, part: Part) -> Piece {
   require tale.beats.size >= part_count
   claim result.detail.part == part and has_real_source(result, tale) and is_her_choice(result, tale)
   claim if result.source == :your_telling { is_first_telling(result.detail, result.night, tale) }
-  claim is_fairly_credited(result, tale)
+  claim is_fairly_credited(result, tale) and gives_her_her_due(result, tale)
   claim result.detail == emboldened(best_loved(tale, part).detail, tale.ideas)
 
   line = best_loved(tale, part)
