@@ -67,7 +67,7 @@ Spaces at a name's ends are dropped, and the rest is shown as typed. A name that
 
 **Her final telling uses only details from your tellings, or ones that she has suggested aloud.** For each part she takes the told version with the most hearts, unless she has suggested a bolder one. The page says where each came from. It's her own idea only if she suggested it before you told it.
 
-She may suggest a detail that you told and dropped, even with "I thought of that myself". It's offered and weighed as her idea, and the last night says that she asked for it back.
+She may suggest a detail that you told and dropped, unasked or in answer to you, and even with "I thought of that myself". It's offered and weighed as her idea. The last night says that she asked for it back, with the night of her suggestion, whether or not you told it again. That goes for games that were already saved too.
 
 **The same goes for her words.** Each creature, object, event and saying in her telling was in a line that you told in that game, or in a suggestion that she made aloud in it. Her manner is her own, such as "you have to gasp".
 
@@ -90,7 +90,7 @@ She may suggest a detail that you told and dropped, even with "I thought of that
 - You can play on. The first move that finds room saves all of them, and the notice goes.
 - If another tab saves meanwhile, or the save is cleared, this tab neither overwrites that nor drops its own moves. It goes on unsaved, with the notice, until it's reloaded.
 
-**A saved game opens where it was,** with the same lines, answers, suggestions, questions, names and credits. A game with no questions goes just as it did before you could ask any, and likewise a game with no names.
+**A saved game opens where it was,** with the same lines, answers, suggestions, questions and names, and the same details in her story. A game with no questions goes just as it did before you could ask any, and likewise a game with no names.
 
 - A save needs no version yet. Whoever first changes a number, a day or a line must keep the past of games under way.
 - Once a game has a question in it, a page from before there were questions can't read its save. The same goes for a name, even one that's been cleared.
@@ -149,8 +149,7 @@ Names are compared ignoring case, except that the Turkish ı and İ aren't paire
 - She doesn't tell her story until you've had all thirteen nights. By then, the game has stopped at lights out to show each of her ideas.
 - Her story has all six parts, and each is a detail that you told or she suggested. It's only tested that her words for them add nothing new.
 - For each part she takes the told version with the most hearts, or her boldest idea if that's bolder. A tie in hearts goes to the version that she heard last.
-- Each credit is true, and has the right night. "Her own idea" means that she suggested it before you ever told it. "You first told this" means that you told it before she ever suggested it. "She asked for it back" means that you told it, and she then suggested it.
-- Where both of those last two are true, no proof says which is shown. The rule is "she asked for it back", and the page doesn't always keep it (see REVIEWS.md).
+- Each detail has the one credit that fits it. If she never suggested it, it's "You first told this", with the night on which you first did. Otherwise it has the night of her suggestion, and it's "she asked for it back" if you had told it by then, and "Her own idea" if you hadn't. The words for each credit are only tested.
 - Her chalk for a detail is set to follow your line if you've told it, and otherwise her suggestion. Your own chalk is always set to follow your line. What then gets drawn is only tested.
 
 ### Where the proofs stop

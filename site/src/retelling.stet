@@ -128,7 +128,7 @@ fn piece_for(tale: Tale, part: Part) -> Piece {
   for idea in tale.ideas {
     if idea.detail.part != part { continue }
     is_bolder = idea.detail.boldness > piece.detail.boldness
-    if is_bolder or (idea.detail == piece.detail and idea.night < piece.night) {
+    if is_bolder or idea.detail == piece.detail {
       piece = Piece { detail: idea.detail, source: source_of(idea, tale), night: idea.night }
     }
   }
