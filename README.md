@@ -6,7 +6,7 @@ Something is wrong at school, and Nell, who is six, won't say what. For thirteen
     stet test           # needs Node 22.15 or later, and Chromium
     stet release        # writes the site to site/dist
 
-Each night, pick one way to tell each of the story's six parts. Before the first line you may give Fox, Bear or Owl a name, and at lights out you may ask her one thing. The notebook has her remarks, your questions, who's who, every past telling and some advice. The game is saved in the browser after each move. If another tab has played on, a click in a tab that's behind only brings it up to date. So does saying yes to a "Start over?" or a "Begin again?" that was asked before then. There are three different troubles, and what helps with one is the wrong lesson for another.
+Each night, pick one way to tell each of the story's six parts. Before the first line you may give Fox, Bear or Owl a name, and at lights out you may ask her one thing. The notebook has her remarks, your questions, who's who, every past telling, hers included, and some advice. The game is saved in the browser after each move. If another tab has played on, a click in a tab that's behind only brings it up to date. So does saying yes to a "Start over?" or a "Begin again?" that was asked before then. There are three different troubles, and what helps with one is the wrong lesson for another.
 
 It's written in Stet, whose pages are experimental. It has only been tried in Chromium.
 
@@ -49,6 +49,8 @@ She suggests nothing after a hard day. If she has corrected you twice that night
 If she has already suggested her wish, she reminds you, naming that night, and nothing changes. Otherwise she suggests it aloud, in its usual words, and it's her idea like any other.
 
 **The notebook shows only questions that you asked and answers that she gave,** each under its night, as worded then. Its "Who's who" shows what's known and what's crossed out.
+
+**The notebook never shows anything that she hasn't said yet.** From her first line on, "Tellings" has night 14 at the top. It has the lines that she has told so far, with their credits, and then what she took from them, once she has said it. The words are just those that were on the page. Her greetings stay out of the notebook.
 
 **You may name Fox, Bear or Owl,** before the first line of each of your thirteen nights. You can give a name, change it or clear it, for as many of them as you like, or back out. The danger can't be named.
 
@@ -147,6 +149,7 @@ Names are compared ignoring case, except that the Turkish ı and İ aren't paire
 
 - She has at most one idea a night, asked or not. It's her own place or touches her trouble, it's one that she hasn't had before, and the script has words for it.
 - She doesn't tell her story until you've had all thirteen nights. By then, the game has stopped at lights out to show each of her ideas.
+- On her night, a line counts as told only once the game has stopped at it, and so does what she took from her story. That the notebook has just those words is only tested.
 - Her story has all six parts, and each is a detail that you told or she suggested. It's only tested that her words for them add nothing new.
 - For each part she takes the told version with the most hearts, or her boldest idea if that's bolder. A tie in hearts goes to the version that she heard last.
 - Each detail has the one credit that fits it. If she never suggested it, it's "You first told this", with the night on which you first did. Otherwise it has the night of her suggestion, and it's "she asked for it back" if you had told it by then, and "Her own idea" if you hadn't. The words for each credit are only tested.

@@ -199,6 +199,7 @@ dialog.notebook { width: min(34rem, 100vw); max-width: none; scrollbar-color: va
 .notebook article { display: flex; flex-direction: column; gap: 0.55rem; padding: 0.5rem 0 1.25rem; }
 .notebook h3, .notebook dt { color: var(--lamp); font: italic 1.15rem var(--font-story); }
 .notebook .line { font-size: 1rem; }
+.notebook .taken-from { margin-block: 0.5rem 0; font: italic 1.05rem var(--font-story); }
 .whos-who { font: 1.05rem/1.4 var(--font-story); }
 .whos-who ul { margin: 0; padding: 0; list-style: none; }
 .whos-who strong { color: var(--mint); }

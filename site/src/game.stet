@@ -39,6 +39,14 @@ pub type Game { pub readonly tale: Tale, pub readonly stage: Stage }
       if @has_aired(idea) { (old self).has_aired(idea) or @is_showing(idea) }
     }
   }
+  // She tells her six lines one at a time, and then what she took from them. Nothing counts as said
+  // until the game has stopped to show it, and then it stays said.
+  claim if @stage is :listening(count) { 0 <= count <= part_count }
+  claim every method {
+    before = old self
+    (@parts_retold() == before.parts_retold() or @stage == :listening(before.parts_retold() + 1))
+      and (@has_talked() == before.has_talked() or @stage == :talking)
+  }
 
 fn Game.new(trouble: Trouble) -> Game { Game { tale: Tale(trouble), stage: :telling } }
 
@@ -231,6 +239,24 @@ pub fn Game.interruption(self) -> Correction? {
 // How many nights have got as far as lights out, so that you've heard what she had to say then.
 pub fn Game.nights_done(self) -> Int {
   if @stage == :lights_out { @night() } else { @night() - 1 }
+}
+
+// How many lines of her own story she has told so far.
+pub fn Game.parts_retold(self) -> Int {
+  claim if not @tale.is_finished() { result == 0 }
+
+  match @stage {
+    :listening(count) => count
+    :talking | :morning => part_count
+    else => 0
+  }
+}
+
+// Whether she has said what she took from her story.
+pub fn Game.has_talked(self) -> Bool {
+  claim if result { @parts_retold() == part_count }
+
+  @stage is :talking | :morning
 }
 
 // What she said in the dark that night, unless she had turned to the wall.

@@ -11,7 +11,7 @@ import ./last_night { HerTelling, WhatSheTook }
 import ./lights_out { Asking, LightsOut }
 import ./morning { Morning }
 import ./notebook { Notebook }
-import ./transcript { Transcript }
+import ./transcript { Today, Transcript }
 
 pub view Bedside(game: Game) {
   // A conversation scrolls to its end at every move, but the last two pages are read from the top.
@@ -32,7 +32,10 @@ pub view Bedside(game: Game) {
     match game.stage {
       :telling | :interrupted | :told => <Transcript game={game}/>
       :lights_out => <LightsOut game={game}/>
-      :listening(count) => <HerTelling game={game} parts_told={count}/>
+      :listening(_) => {
+        <Today game={game}/>
+        <HerTelling game={game}/>
+      }
       :talking => <WhatSheTook game={game}/>
       :morning => <Morning game={game}/>
     }

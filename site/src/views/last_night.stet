@@ -7,13 +7,12 @@ import ../script/her_telling
 import ../script/lessons
 import ../script/parent
 import ./speech { Aside, Nell }
-import ./transcript { Today }
 
-pub view HerTelling(game: Game, parts_told: Int) {
+// The lines that she has told so far, with their credits.
+pub view HerTelling(game: Game) {
   story = retelling.her_story(game.tale)
 
-  <Today game={game}/>
-  for i, piece in story[..parts_told] key i {
+  for i, piece in story[..game.parts_retold()] key i {
     <Nell>{her_telling.line(game.tale, piece.detail)}</Nell>
     <p class="reasons source" class.accepted={piece.source == :her_idea}>{provenance(piece)}</p>
   }
@@ -28,7 +27,8 @@ fn provenance(piece: Piece) -> Text {
   }
 }
 
-pub view WhatSheTook(game: Game) {
+// In the notebook its headings come under the night's.
+pub view WhatSheTook(game: Game, is_in_notebook: Bool = false) {
   trouble = game.tale.trouble
   story = retelling.her_story(game.tale)
   cast = retelling.her_cast(game.tale)
@@ -43,7 +43,12 @@ pub view WhatSheTook(game: Game) {
   </Nell>
   for i, piece in story key i {
     if not lesson_parts.has(piece.detail.part) { continue }
-    <h3 class="taken-from">{cast.fill(parent.label(piece.detail))}</h3>
+    label = cast.fill(parent.label(piece.detail))
+    if is_in_notebook {
+      <h4 class="taken-from">{label}</h4>
+    } else {
+      <h3 class="taken-from">{label}</h3>
+    }
     <Nell>{lessons.lesson(piece.detail, trouble, game.tale.has_told(piece.detail))}</Nell>
   }
 }

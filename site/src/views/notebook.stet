@@ -3,7 +3,7 @@ import icons { Icon }
 import widgets/dialog
 import widgets/tabs
 
-import ../calendar { Night, your_nights }
+import ../calendar { Night, her_night, your_nights }
 import ../game { Game }
 import ../people { Character, Person }
 import ../picture/mural { Thumbnail }
@@ -11,6 +11,7 @@ import ../play
 import ../questions
 import ../script/asking
 import ../wall
+import ./last_night { HerTelling, WhatSheTook }
 import ./speech { Aside, Asked, Nell }
 
 table Section | title: Str {
@@ -111,6 +112,13 @@ view Tellings(game: Game) {
 
   if nights == 0 {
     <Aside text="Each story will be written down here once the light is out."/>
+  }
+  if game.parts_retold() > 0 {
+    <article>
+      <NightTitle night={her_night}/>
+      <HerTelling game={game}/>
+      if game.has_talked() { <WhatSheTook game={game} is_in_notebook={true}/> }
+    </article>
   }
   for night in reverse 1..=nights {
     beats = game.tale.beats_of(night)

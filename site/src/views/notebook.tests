@@ -1,9 +1,10 @@
-import test_tabs { css, open_tab }
+import test_tabs { BrowserTab, css, open_tab }
 
 import ../browsing {
   ask, choose, fortnight, is_in_view, next_night, nights, open_game, press, until_dark,
 }
 import ../details { Trouble }
+import ../game { Move }
 
 with test_tabs
 
@@ -33,6 +34,80 @@ test "the tellings have each night's own words and picture, with its changes mar
   expect tab.count(css(".notebook [data-detail=dragon]")) == 2
   expect tab.count(css(".notebook [data-detail=storm]")) == 11
   expect tab.has_text(css(".notebook article:last-child"), "The Dragon was wicked")
+}
+
+// The title of the latest telling, and then all that's under it.
+fn latest_telling(tab: BrowserTab) -> List<Text> {
+  for label in ["Notebook", "Tellings"] { tab.click(label) }
+  found = tab.texts(css(".notebook article:first-of-type > :is(h3, h4, p)"))
+  tab.click("Close")
+  found
+}
+
+test "her telling is at the top from her first line on, and has what she took once she says it" {
+  tab = open_game(:guilty, fortnight(:guilty, []))
+  expect latest_telling(tab)[0] == "Night 13, the second Saturday"
+  for label in ["Sit in the listening place", "And then?"] { press(tab, label) }
+  expect latest_telling(tab) == [
+    "Night 14, the second Sunday",
+    "Nell: Once upon a time it was me. And my bed went out the window, and Fox did the steering.",
+    "You first told this on the first Monday",
+    "Nell: And we went over where they grow the umbrellas. Fields and fields of them.",
+    "Her own idea, from the first Wednesday",
+  ]
+  for _ in 0..4 { press(tab, "And then?") }
+  story = latest_telling(tab)
+  expect story.size == 1 + 6 * 2
+
+  for label in ["Say nothing, and wait", "Tuck her in"] { press(tab, label) }
+  for _ in 0..2 {
+    expect latest_telling(tab)
+      == story + [
+        "She puts the chalk back in the tin. She says the next part to the wall.",
+        "Nell: It's only a story. But I did think some things.",
+        "It's lost something",
+        "Nell: Mr Bell keeps looking at the place on his desk. He misses it.",
+        "She peeks out",
+        "Nell: I could look at Mr Bell when he does the register. I've been looking at his shoes.",
+        "It was all a dream",
+        "Nell: If you pretend it didn't happen, it nearly didn't.",
+      ]
+    tab.reload()
+  }
+}
+
+test "at each step of her night, the notebook gains just what's been on the page, but her greeting" {
+  set_time_limit(2m)
+  (trouble, moves) = each(
+    (Trouble.left_out, fortnight(:left_out, [(2, :wave)], stopped: [(8, :invite)])),
+    (Trouble.picked_on, [Move.name(:owl, "Hoot")] + fortnight(:picked_on, [(13, :owl)])),
+    (Trouble.guilty, fortnight(:guilty, [(2, :peek), (7, :own_up)])),
+  )
+  tab = open_game(trouble, moves)
+  opening = tab.texts(css(".words > *"))
+  earlier = whole_notebook(tab)
+  expect not earlier.has(opening[1])
+  var heard: List<Text> = ["Night 14, the second Sunday"]
+  for step in 1..=8 {
+    press(tab, css("footer button"))
+    shown = tab.texts(css(".words > *"))
+    if step <= 6 { heard += shown[shown.size - 2..] }
+    if step == 7 { heard += shown }
+    expect whole_notebook(tab) == heard + earlier
+  }
+}
+
+// Every title and paragraph that could have her words, starting with the tellings.
+fn whole_notebook(tab: BrowserTab) -> List<Text> {
+  var found = List<Text>()
+  tab.click("Notebook")
+  for section in ["Tellings", "Clues", "Who's who"] {
+    tab.click(section)
+    found += tab.texts(css(".notebook article > :is(h3, h4, p)"))
+  }
+
+  tab.click("Close")
+  found
 }
 
 test "on the first night there are no tellings yet" {
