@@ -4,6 +4,7 @@ Something is wrong at school, and Nell, who is six, won't say what. For thirteen
 
     stet run --watch    # serves it at http://127.0.0.1:8080
     stet test           # needs Node 22.15 or later, and Chromium
+    stet test --scripts # also tries large text and blocked storage on the built site
     stet release        # writes the site to site/dist
 
 Each night, pick one way to tell each of the story's six parts. Before the first line you may give Fox, Bear or Owl a name, and at lights out you may ask her one thing. The notebook has her remarks, your questions, who's who, every past telling, hers included, and some advice. The game is saved in the browser after each move. If another tab has played on, a click in a tab that's behind only brings it up to date. So does saying yes to a "Start over?" or a "Begin again?" that was asked before then. There are three different troubles, and what helps with one is the wrong lesson for another.
@@ -99,6 +100,8 @@ She may suggest a detail that you told and dropped, unasked or in answer to you,
 - Two tabs that save in the same instant may lose one move.
 - If a save can't be read, the welcome says, "Your saved game couldn't be read, so this will be a new one." It says so on every visit until you begin a game, and never to someone with no save. The damaged text is left alone until then, when it's moved to the storage key `bookmark.unread`.
 
+**Large text leaves room for the story.** With the browser's text at 150% on a phone of 360 by 640, or at 200% on 390 by 844, nothing is wider than the screen, the story has room for four lines, and no word but a name breaks in the middle. The picture shrinks, the choices come two to a row, and the page may scroll down. That layout is for any window less than 17.5 times as wide as the text's size, which is 280 pixels for ordinary text.
+
 ## What's proved
 
 These hold for every way of playing, and for any list of moves in a save. "Where the proofs stop", below, has the gaps that they share.
@@ -180,6 +183,7 @@ Names are compared ignoring case, except that the Turkish ı and İ aren't paire
 - That her chalk comes from what was said. The drawings for her suggestions name the things in them. mural.tests puts all 21 in her story untold, and checks those names and any writing against her suggestion, wherever her story is drawn. It also checks that she draws as you did once you've told it, for her three places, the nine braver details and the mended star.
 - That the welcome says when a save can't be read. play.tests cuts one off, and garbles it, at each of its characters.
 - That the page says when a game is unsaved. unsaved.tests draws runs of moves, reloads, another tab and storage that fills and empties, and checks that the notice is clear of the page and its dialogs.
+- That large text fits. test/large_text.mjs sets the browser's text to both sizes, and measures the page after every move of the old saves, and in each dialog and menu.
 - That every trouble can be fully answered, from any first reason, rescue and ending.
 - What the page shows. saves.tests sees each of her 21 suggestions on the screen at lights out. playthrough.tests plays whole games, and checks each quotation against the lines that were on the screen on the night she names, and her story and its words against the wall, your lines and her suggestions. play.tests tries each way of beginning a game while another tab plays, and that neither one spot nor the Enter key can both ask and say yes, in eleven sizes of window. Other page tests cover the drawings, the notebook, the ending, reloads, two tabs, a tab that has fallen behind, double clicks and a small phone.
 

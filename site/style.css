@@ -16,7 +16,8 @@
   --mint: #96e0be;
 }
 
-body { background: var(--night); color: var(--cream); }
+html, body { background: var(--night); color: var(--cream); }
+body { container: page / inline-size; }
 h1, h2, h3 { font-family: var(--font-story); }
 h1, h2, h3, p { margin: 0; }
 
@@ -254,6 +255,29 @@ dialog.confirm {
   .dark-room .nell { font-size: 1rem; }
   .choices { gap: 0.3rem; }
   .choice { min-height: 2.9rem; padding: 0.2rem; font-size: 0.88rem; }
+}
+
+/* Only large text makes a phone this few rems wide. Rows wrap, the picture gives up its room first,
+   and then the page scrolls, so that the story keeps four lines. */
+@container page (width < 17.5rem) {
+  .bedroom, .unsaved ~ .bedroom { grid-template: minmax(3.5rem, 20dvh) minmax(min-content, 1fr) / minmax(0, 1fr); min-height: 0; }
+  .bedside > header { flex-wrap: wrap; padding-inline: 0.6rem; }
+  .bedside > footer, .picker { grid-template-columns: minmax(0, 1fr); }
+  .bedside > footer, .words { padding-inline: 0.6rem; }
+  .words { contain: size; min-height: 7.5rem; }
+  .bedside, dialog { overflow-wrap: anywhere; }
+  .bedside button { height: auto; max-width: 100%; white-space: pre-wrap; }
+  .tools { margin-inline: -0.5rem 0; }
+
+  .question { flex-wrap: wrap; gap: 0.25rem 0.75rem; }
+  .choices { grid-template-columns: repeat(2, minmax(0, 1fr)); }
+  .parting-words { flex-wrap: wrap; }
+  .parting-words button { flex-basis: 9rem; }
+  .then-and-now { grid-template-columns: 1fr; }
+  dialog.confirm, dialog.naming, dialog.notebook { padding: 0.75rem; }
+  dialog.confirm { width: calc(100vw - 1rem); max-width: none; }
+  .notebook > header button { margin-right: 0; }
+  .notebook [role=tablist] { flex-wrap: wrap; row-gap: 0; }
 }
 
 @media (prefers-reduced-motion: reduce) {

@@ -102,6 +102,6 @@ async function checkPhone(phone, run) {
   assert.ok(faults.size === 0, `at ${phone.percent}%: ${[...faults].join("; ")}`);
 }
 
-for (const phone of [{ width: 360, height: 640, percent: 150 }, { width: 390, height: 844, percent: 200 }]) {
-  await withPhone(phone, run => checkPhone(phone, run));
-}
+const phones = [{ width: 360, height: 640, percent: 150 }, { width: 390, height: 844, percent: 200 }];
+const results = await Promise.allSettled(phones.map(phone => withPhone(phone, run => checkPhone(phone, run))));
+for (const { status, reason } of results) if (status === "rejected") throw reason;
