@@ -182,7 +182,7 @@ Names are compared ignoring case, except that the Turkish ı and İ aren't paire
 - That what she took from the story leans on no untold line. lessons.tests holds each lesson and confession against all 39 lines. Unless she's sure to have heard it, it may share no telling word with one, whatever its ending, and no three words in a row. The test lists the phrases that do so by chance and stand alone, such as "Mr Bell isn't hunting for me". It can't see a borrowing that's put in wholly different words.
 - That her chalk comes from what was said. The drawings for her suggestions name the things in them. mural.tests puts all 21 in her story untold, and checks those names and any writing against her suggestion, wherever her story is drawn. It also checks that she draws as you did once you've told it, for her three places, the nine braver details and the mended star.
 - That the welcome says when a save can't be read. play.tests cuts one off, and garbles it, at each of its characters.
-- That the page says when a game is unsaved. unsaved.tests draws runs of moves, reloads, another tab and storage that fills and empties, and checks that the notice is clear of the page and its dialogs.
+- That the page says when a game is unsaved. unsaved.tests draws runs of moves, reloads, another tab and storage that fills and empties, and checks that the notice is clear of the page and its dialogs. test/blocked_storage.mjs plays with no storage at all.
 - That large text fits. test/large_text.mjs sets the browser's text to both sizes, and measures the page after every move of the old saves, and in each dialog and menu.
 - That every trouble can be fully answered, from any first reason, rescue and ending.
 - What the page shows. saves.tests sees each of her 21 suggestions on the screen at lights out. playthrough.tests plays whole games, and checks each quotation against the lines that were on the screen on the night she names, and her story and its words against the wall, your lines and her suggestions. play.tests tries each way of beginning a game while another tab plays, and that neither one spot nor the Enter key can both ask and say yes, in eleven sizes of window. Other page tests cover the drawings, the notebook, the ending, reloads, two tabs, a tab that has fallen behind, double clicks and a small phone.
