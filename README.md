@@ -96,11 +96,22 @@ She may suggest a detail that you told and dropped, unasked or in answer to you,
 **A saved game opens where it was,** with the same lines, answers, suggestions, questions and names, and the same details in her story. A game with no questions goes just as it did before you could ask any, and likewise a game with no names.
 
 - A save needs no version yet. Whoever first changes a number, a day or a line must keep the past of games under way.
-- Once a game has a question in it, a page from before there were questions can't read its save. The same goes for a name, even one that's been cleared.
 - Two tabs that save in the same instant may lose one move.
 - If a save can't be read, the welcome says, "Your saved game couldn't be read, so this will be a new one." It says so on every visit until you begin a game, and never to someone with no save. The damaged text is left alone until then, when it's moved to the storage key `bookmark.unread`.
 
 **Large text leaves room for the story.** With the browser's text at 150% on a phone of 360 by 640, or at 200% on 390 by 844, nothing is wider than the screen, the story has room for four lines, and no word but a name breaks in the middle. The picture shrinks, the choices come two to a row, and the page may scroll down. That layout is for any window less than 17.5 times as wide as the text's size, which is 280 pixels for ordinary text.
+
+## Its limits
+
+The owner has settled each of these as it stands.
+
+- **A killed browser** can lose its last minute of moves, which may be several nights. The game then opens at an earlier point, with no notice.
+- **A rollback** to a page from before there were questions can't read a game that has one, and likewise for names, even one that's been cleared. That page offers only a new game. The old one is then left in `bookmark.unread`, and today's page doesn't offer it back.
+- **A save that's edited by hand** is replayed as far as the rules allow. A move that they don't allow is skipped with no notice, so taking one out can put the game back to night 1.
+- **Turkish case.** Names are compared ignoring case, but ı and İ aren't paired with I and i. So "Işık" and "IŞIK" count as two names, and "PRİYA" is allowed.
+- **Look-alike names** are allowed, such as "Mr-Bell", or "Mr Bell" with two spaces. One animal can be "O'Malley" while another is "O’Malley", and one can be "Dragon".
+- **Other spaces, hyphens and apostrophes** are refused inside a name, which may only have the plain space, the keyboard's hyphen, and ', ‘ or ’. That leaves out a no-break space, the wide space of a Japanese keyboard, the hyphen U+2010, Hebrew's apostrophe U+05F3, and the invisible joiners in some Persian and Sinhala names. The reason given is still "A name can only have letters, spaces, hyphens and apostrophes."
+- **Right-to-left names** are allowed, but aren't set apart from the English around them. So an apostrophe at the end of one, as in ג'ורג', is drawn at its other end.
 
 ## What's proved
 
@@ -138,8 +149,6 @@ These hold for every way of playing, and for any list of moves in a save. "Where
 - Naming adds no line, idea or question, and no other move changes a name.
 - No two animals ever go by the same word.
 
-Names are compared ignoring case, except that the Turkish ı and İ aren't paired with I and i. So "Işık" and "IŞIK" count as two names.
-
 **Moves and saves** (game.stet, app.stet)
 
 - A move is made just if the rules allow it at that point, and a refused move changes nothing. No move alters or removes a line, an idea, a question or an answer.
@@ -164,7 +173,7 @@ Names are compared ignoring case, except that the Turkish ı and İ aren't paire
 - **At what comes next.** That going on leads to the right next screen is only tested, as is that every night has a lights out at which to ask.
 - **At the script and the calendar.** The claims read the same tables of lines, details, days and who stands for whom as the code does, and fill in blanks with the same function. What's in those tables, and that the right name goes in each blank, is only tested.
 - **At one version of the page.** A save holds moves and not their results, so no proof says that a later version replays it alike. Changing a number in the strain, the room or the hearts breaks a claim, and the tests below hold the rest.
-- **At the browser's storage.** No proof says that the browser keeps a save. If its storage is full or blocked, the page says so and plays on unsaved. If it's killed, it can lose its last minute of moves, which may be several nights. Nothing locks a save against another tab, or against being edited by hand.
+- **At the browser's storage.** No proof says that the browser keeps a save. That the page says when a save has failed is only tested. Nothing locks a save against another tab, or against being edited by hand.
 - **At a panic.** Nothing proves that the page never panics, and the proofs only cover moves that don't. Some indexes, ranges and sums are checked as it runs, mostly in the drawings and the views. It also checks as it runs that a night has had at most six changes, that her story and her opinions are only asked for after a whole night, and that a part has the detail that she wishes for. A save's shape is checked when it's read.
 
 ## What's only tested
@@ -191,7 +200,7 @@ Whether she puts those words together to mean the same as you did, and whether t
 
 ## Where things are
 
-All of this is in site/src, and it gives the story away.
+All of this is in site/src, and it gives the story away. The scripts that drive the built site are in test/.
 
 | | |
 |-|-|

@@ -1,5 +1,7 @@
 # Reviews
 
+The bug and the questions in these two reviews have all been fixed or settled since. README.md has the rules and the limits as they now stand.
+
 ## 2027-01-09, of ec90ad7
 
 One small bug, in a caption on the last night.
