@@ -59,6 +59,7 @@ test "Fox is Pickle from the first line to the morning, and not in the next game
   for label in ["Say nothing, and wait", "Tuck her in"] { press(tab, label) }
   expect tab.texts(css(".who p"))[0] == "Pickle was Sam, her friend, who got the blame."
   press(tab, "Begin again, with a different trouble")
+  press(tab, "Forget these nights")
   expect offered(tab) == ["Fox", "Bear", "Owl"]
 }
 
