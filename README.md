@@ -155,7 +155,7 @@ These hold for every way of playing, and for any list of moves in a save. "Where
 - Choosing a detail adds one line. Telling the rest finishes that night like last time. A button that only goes on, such as "Turn out the light", adds nothing.
 - Loading a save makes its moves again, in order, so all that was said still stands. A move that the rules don't allow is skipped, with no warning.
 - A move is added to a save just if the rules allow it, and the save is still the one that you were looking at. Nothing writes the save but making a move and beginning a new game.
-- The page only begins a game in place of another after you've said yes to a question. That it's the game you were asked about is only tested.
+- The page begins a game only when it sees none, or after you've said yes to a question. That this forgets no game but the one you were asked about, even in a tab that's behind, is only tested.
 
 **Her ideas and her story** (tale.stet, game.stet, retelling.stet, wall.stet)
 
