@@ -221,6 +221,7 @@ test "she's said to have asked for it back, whether or not you then told it agai
 }
 
 test "a wish that she made in answer to you counts as asking for it back" {
+  set_time_limit(2m)
   tab = open_game(:guilty, until_dark(1))
   ask(tab, ["Who is the Dragon like?", "Mr Bell"])
   for reason in ["It's lost something", "It's just wicked"] {
