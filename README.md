@@ -112,6 +112,8 @@ The owner has settled each of these as it stands.
 - **Look-alike names** are allowed, such as "Mr-Bell", or "Mr Bell" with two spaces. One animal can be "O'Malley" while another is "O’Malley", and one can be "Dragon".
 - **Other spaces, hyphens and apostrophes** are refused inside a name, which may only have the plain space, the keyboard's hyphen, and ', ‘ or ’. That leaves out a no-break space, the wide space of a Japanese keyboard, the hyphen U+2010, Hebrew's apostrophe U+05F3, and the invisible joiners in some Persian and Sinhala names. The reason given is still "A name can only have letters, spaces, hyphens and apostrophes."
 - **Right-to-left names** are allowed, but aren't set apart from the English around them. So an apostrophe at the end of one, as in ג'ורג', is drawn at its other end.
+- **A browser without CSS anchors** can't keep dialogs below the notice that the game is unsaved, so an open notebook hides it.
+- **Large text on a phone held sideways** mostly keeps the usual layout, since the layout for large text goes by the window's width.
 
 ## What's proved
 
