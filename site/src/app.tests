@@ -1,6 +1,6 @@
 import test_tabs { css, open_tab, wait }
 
-import ./browsing { choose, fortnight, last_said, nights, open_game, press, store_game }
+import ./helpers/browsing { choose, fortnight, last_said, nights, open_game, press, store_game }
 import ./details { Trouble }
 
 with test_tabs

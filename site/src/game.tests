@@ -1,5 +1,5 @@
-import ./browsing { nights }
-import ./examples { opening }
+import ./helpers/browsing { nights }
+import ./helpers/tales { opening }
 
 fn after_first_night() -> Game {
   Game.load(Save { trouble: :left_out, moves: opening.map(it => Move.tell(it)) + [:go_on, :go_on] })

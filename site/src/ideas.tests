@@ -1,4 +1,4 @@
-import ./examples { settled, story_of, tell_night }
+import ./helpers/tales { settled, story_of, tell_night }
 import ./tale { Tale }
 
 fn suggested(tale: Tale) -> List<(Int, Detail)> {

@@ -1,7 +1,7 @@
 // Whole games with questions, played on the page.
 import test_tabs { BrowserTab, css }
 
-import ./browsing {
+import ./helpers/browsing {
   ask, choose, everybody, look_at_questions, next_night, open_game, press, until_dark,
   why_nothing_is_open, last_said,
 }

@@ -1,7 +1,7 @@
 // Games with names, played on the page.
 import test_tabs { BrowserTab, css }
 
-import ./browsing {
+import ./helpers/browsing {
   ask, choose, give_name, last_said, look_at_questions, next_night, nights, offered, on_the_wall,
   open_game, press,
 }

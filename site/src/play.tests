@@ -1,7 +1,7 @@
 import json
 import test_tabs { BrowserTab, css, open_tab, wait }
 
-import ./browsing { fortnight, nights, open_game, press, store_game }
+import ./helpers/browsing { fortnight, nights, open_game, press, store_game }
 
 with test_tabs
 

@@ -1,9 +1,9 @@
 // These play all fourteen nights on the page, and hold it to the brief by what's on the screen.
 import test_tabs { BrowserTab, css }
 
-import ./browsing { choose, on_the_wall, open_game, press }
+import ./helpers/browsing { choose, on_the_wall, open_game, press }
 import ./details { Detail, Trouble }
-import ./hearing { unheard_words }
+import ./helpers/hearing { unheard_words }
 import ./script/nell
 
 with test_tabs

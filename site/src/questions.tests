@@ -1,5 +1,5 @@
 import ./details { Trouble }
-import ./examples { settled, tell_night }
+import ./helpers/tales { settled, tell_night }
 
 fn open_guesses(tale: Tale, character: Character) -> List<Person> {
   Person.all.filter(person => tale.can_ask(:guess(character, person)))

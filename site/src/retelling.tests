@@ -1,5 +1,5 @@
 import ./details { lesson_parts }
-import ./examples { settled, tell_night }
+import ./helpers/tales { settled, tell_night }
 import ./temper
 
 fn details_of(tale: Tale) -> List<Detail> { her_story(tale).map(piece => piece.detail) }

@@ -4,7 +4,7 @@
 import json
 import test_tabs { css, open_blank_tab }
 
-import ./browsing {
+import ./helpers/browsing {
   ask, everybody, last_said, look_at_questions, next_night, open_game, press, store_game,
   until_dark,
 }

@@ -1,4 +1,4 @@
-import ./examples { opening, settled, story_of, tell_night }
+import ./helpers/tales { opening, settled, story_of, tell_night }
 
 fn offers(tale: Tale) -> List<Detail> { Detail.all.filter(it => tale.is_offered(it)) }
 

@@ -2,7 +2,9 @@
 import random
 import test_tabs { BrowserTab, css, open_tab, role, wait }
 
-import ./browsing { give_name, is_in_view, next_night, nights, open_game, press, store_game }
+import ./helpers/browsing {
+  give_name, is_in_view, next_night, nights, open_game, press, store_game,
+}
 
 with test_tabs
 

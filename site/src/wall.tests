@@ -1,6 +1,6 @@
 import test_tabs { css }
 
-import ./browsing { choose, nights, on_the_wall, open_game, press }
+import ./helpers/browsing { choose, nights, on_the_wall, open_game, press }
 
 with test_tabs
 

@@ -1,9 +1,9 @@
 import test_tabs { BrowserTab, css }
 
-import ../browsing { choose, fortnight, last_said, on_the_wall, open_game, press }
+import ../helpers/browsing { choose, fortnight, last_said, on_the_wall, open_game, press }
 import ../details { Trouble }
 import ../game { Game, Move, Save }
-import ../hearing { unheard_words }
+import ../helpers/hearing { unheard_words }
 import ../ideas
 import ../retelling
 import ../script/nell

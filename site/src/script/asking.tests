@@ -1,5 +1,5 @@
 import ../details { Trouble }
-import ../examples { settled, tell_night }
+import ../helpers/tales { settled, tell_night }
 
 fn reply_to(trouble: Trouble, guess: Question) -> Text {
   var tale = settled(trouble, 1)

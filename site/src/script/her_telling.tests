@@ -2,7 +2,7 @@ import random
 
 import ../cast { Cast }
 import ../details { Trouble }
-import ../hearing { unheard_words }
+import ../helpers/hearing { unheard_words }
 import ./nell
 
 // This parent is often stopped. Half of the changes are at random, and half go toward her trouble.

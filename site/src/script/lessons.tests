@@ -1,5 +1,5 @@
-import ../borrowing { borrowed }
-import ../hearing { unheard_words, words_of }
+import ../helpers/borrowing { borrowed }
+import ../helpers/hearing { unheard_words, words_of }
 import ./nell
 import ./parent
 

@@ -1,4 +1,4 @@
-import ../examples { settled }
+import ../helpers/tales { settled }
 
 expect when(4, 5) == "Last night"
 expect when(2, 8) == "On Tuesday"

@@ -1,6 +1,6 @@
 import test_tabs { css }
 
-import ../browsing { choose, fortnight, is_in_view, nights, open_game }
+import ../helpers/browsing { choose, fortnight, is_in_view, nights, open_game }
 
 with test_tabs
 

@@ -1,6 +1,6 @@
 import test_tabs { BrowserTab, css, wait }
 
-import ../browsing {
+import ../helpers/browsing {
   ask, choose, fortnight, last_said, next_night, on_the_wall, open_game, press, until_dark,
 }
 import ../details { Detail, Part, Trouble }

@@ -1,6 +1,6 @@
 import test_tabs { css, wait }
 
-import ../browsing {
+import ../helpers/browsing {
   ask, choose, everybody, is_in_view, last_said, look_at_questions, next_night, nights, open_game,
   press, store_game, until_dark, why_nothing_is_open,
 }

@@ -1,6 +1,8 @@
 import test_tabs { BrowserTab, css, wait }
 
-import ../browsing { choose, give_name, is_in_view, nights, offered, open_game, press, store_game }
+import ../helpers/browsing {
+  choose, give_name, is_in_view, nights, offered, open_game, press, store_game,
+}
 
 with test_tabs
 

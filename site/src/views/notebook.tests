@@ -1,6 +1,6 @@
 import test_tabs { BrowserTab, css, open_tab }
 
-import ../browsing {
+import ../helpers/browsing {
   ask, choose, fortnight, is_in_view, next_night, nights, open_game, press, until_dark,
 }
 import ../details { Trouble }

@@ -1,6 +1,6 @@
 // Stories and ways of telling them, for the other tests to share.
-import ./details { Detail, Trouble }
-import ./tale { Tale }
+import ../details { Detail, Trouble }
+import ../tale { Tale }
 
 pub const opening: List<Detail> = [:fox, :sea, :dragon, :wicked, :hide, :dream]
 

@@ -2,10 +2,10 @@
 import json
 import test_tabs { BrowserTab, css, open_blank_tab, wait }
 
-import ./details { Detail, Trouble }
-import ./examples { opening, tell_night }
-import ./game { Move, Save }
-import ./tale { Tale }
+import ../details { Detail, Trouble }
+import ./tales { opening, tell_night }
+import ../game { Move, Save }
+import ../tale { Tale }
 
 // This is what another tab does when it saves. A tab that's frozen doesn't hear of it.
 pub fn store_game(tab: BrowserTab, trouble: Trouble, moves: List<Move>, is_heard: Bool = true) {

@@ -1,8 +1,8 @@
 // Finds what Nell borrows from a line that she hasn't heard. When she talks about school most of
 // her words are new, so this looks only for those that are in some line of yours.
-import ./details { Detail }
+import ../details { Detail }
 import ./hearing { small_words, words_of }
-import ./script/parent
+import ../script/parent
 
 // Alone, these point to no line. Keep creatures, objects and events out of this list.
 const common_words = Set.of(words_of("""
