@@ -57,7 +57,7 @@ function findFaults(width, name) {
 }
 
 const oldMoves = trouble => JSON.parse(readFileSync(`site/src/golden/${trouble}.json`)).moves;
-const goOn = count => Array(count).fill("go_on");
+const herNight = Array(8).fill("go_on"); // Her six lines, what she took from them, and the morning.
 const firstNight = ["fox", "sea", "dragon", "wicked", "hide", "dream"].map(tell => ({ tell }));
 
 async function checkPhone(phone, run) {
@@ -73,7 +73,7 @@ async function checkPhone(phone, run) {
   assert.equal(await run(() => getComputedStyle(document.documentElement).fontSize), `${0.16 * phone.percent}px`);
   await measure();
   for (const trouble of ["left_out", "picked_on", "guilty"]) {
-    const moves = [...oldMoves(trouble), ...goOn(8)];
+    const moves = [...oldMoves(trouble), ...herNight];
     const screens = new Set();
     for (let count = 0; count <= moves.length; count++) {
       screens.add(await run(show, trouble, moves.slice(0, count)));

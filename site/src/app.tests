@@ -1,7 +1,8 @@
 import test_tabs { css, open_tab, wait }
 
-import ./helpers/browsing { choose, fortnight, last_said, nights, open_game, press, store_game }
 import ./details { Trouble }
+import ./helpers/browsing { choose, last_said, open_at, open_game, press, store_game }
+import ./helpers/moves { fortnight, nights }
 
 with test_tabs
 
@@ -175,7 +176,7 @@ test "the hearts are explained on the night when they first appear" {
 }
 
 test "on a small phone, all nine choices fit with room left to read" {
-  tab = open_game(:picked_on, fortnight(:picked_on, [(3, :hold_hands)])[..52])
+  tab = open_at(:choosing(7, :rescue), fortnight(:picked_on, [(3, :hold_hands)]))
   tab.resize(360, 640)
   expect tab.count(css(".choice")) == 9 and not tab.overflows_horizontally(css("html"))
   last_button = tab.bounding_box(css(".rest"))

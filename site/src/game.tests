@@ -1,9 +1,7 @@
-import ./helpers/browsing { nights }
+import ./helpers/moves { nights, until }
 import ./helpers/tales { opening }
 
-fn after_first_night() -> Game {
-  Game.load(Save { trouble: :left_out, moves: opening.map(it => Move.tell(it)) + [:go_on, :go_on] })
-}
+fn after_first_night() -> Game { Game.load(Save { trouble: :left_out, moves: nights(1) }) }
 
 test "a night goes from the story to lights out, and then to the next evening" {
   var game = Game.load(Save { trouble: :left_out })
@@ -16,6 +14,13 @@ test "a night goes from the story to lights out, and then to the next evening" {
   expect game.whisper(1) == "That's Fox's place, next to me. It's been Fox's place since nursery."
   game.play(:go_on)
   expect game.stage == :telling and game.night() == 2 and game.tonight().is_empty()
+}
+
+// A save counts these moves, so there can't be more or fewer of them.
+test "her night has a move for each of her lines, one for what she took, and one for the morning" {
+  var game = Game.load(Save { trouble: :guilty, moves: nights(13) }), stages = List<Stage>()
+  while game.play(:go_on) { stages.push(game.stage) }
+  expect stages == [1, 2, 3, 4, 5, 6].map(count => Stage.listening(count)) + [:talking, :morning]
 }
 
 test "nothing more can be told until her correction has been heard" {
@@ -81,8 +86,9 @@ test "a question is a move only while the light is out, and leaves it out" {
 
 test "a name is a move only before the first line of one of your nights" {
   var game = Game.load(Save { trouble: :guilty }), open_on = List<Int>()
-  first_nights = nights(1) + [:tell(:bear), :go_on]
-  for move in first_nights + nights(13)[8..] + List.filled(8, Move.go_on) {
+  var moves = nights(1) + [:tell(:bear), :go_on]
+  for _ in 2..=13 { moves.extend([:tell_the_rest, :go_on, :go_on]) }
+  for move in until(:morning, Save { trouble: :guilty, moves }) {
     expect game.play(move)
     if game.allows(:name(:fox, "Pickle")) { open_on.push(game.night()) }
   }

@@ -2,9 +2,10 @@
 import test_tabs { BrowserTab, css }
 
 import ./helpers/browsing {
-  ask, choose, everybody, look_at_questions, next_night, open_game, press, until_dark,
-  why_nothing_is_open, last_said,
+  ask, choose, everybody, last_said, look_at_questions, next_night, open_game, press,
+  why_nothing_is_open,
 }
+import ./helpers/moves { until_dark }
 
 with test_tabs
 

@@ -1,11 +1,12 @@
 // Games with names, played on the page.
 import test_tabs { BrowserTab, css }
 
-import ./helpers/browsing {
-  ask, choose, give_name, last_said, look_at_questions, next_night, nights, offered, on_the_wall,
-  open_game, press,
-}
 import ./game { Move }
+import ./helpers/browsing {
+  ask, choose, give_name, last_said, look_at_questions, next_night, offered, on_the_wall, open_game,
+  press,
+}
+import ./helpers/moves { nights, until_dark }
 
 with test_tabs
 
@@ -96,7 +97,7 @@ test "clearing a name brings back the usual word, and she lets you tell it" {
 
 test "what was said before a name was changed keeps its words, in a quotation and the notebook" {
   first_night =
-    [Move.name(:fox, "Pickle")] + nights(1)[..7] + [:ask(:guess(:companion, :sam)), :go_on]
+    [Move.name(:fox, "Pickle")] + until_dark(1) + [:ask(:guess(:companion, :sam)), :go_on]
   tab = open_game(:guilty, first_night)
   give_name(tab, "fox", "Pip")
   expect last_said(tab).ends_with("Pickle has to be allowed to come.")
@@ -122,8 +123,7 @@ test "what was said before a name was changed keeps its words, in a quotation an
 }
 
 test "a name that's given on the last of your nights is in her story and the morning" {
-  opening: List<Move> = [:tell(:owl), :tell(:sea), :tell(:dragon), :tell(:greedy), :tell(:pillow)]
-  tab = open_game(:guilty, opening + nights(12)[5..])
+  tab = open_game(:guilty, nights(12, story: [:owl, :sea, :dragon, :greedy, :pillow, :dream]))
   give_name(tab, "owl", "Hoot")
   for label in ["Tell it all like last time", "Turn out the light", "Good night, Nell"] {
     press(tab, label)

@@ -1,7 +1,8 @@
 import json
 import test_tabs { BrowserTab, css, open_tab, wait }
 
-import ./helpers/browsing { fortnight, nights, open_game, press, store_game }
+import ./helpers/browsing { open_at, open_game, press, store_game }
+import ./helpers/moves { fortnight, nights }
 
 with test_tabs
 
@@ -12,7 +13,7 @@ fn about_to_begin(way: WayToBegin) -> (BrowserTab, Text) {
   match way {
     :welcome => (open_tab("/"), "Go upstairs")
     :morning => {
-      tab = open_game(:guilty, fortnight(:guilty, []) + List.filled(8, Move.go_on))
+      tab = open_at(:morning, fortnight(:guilty, []))
       tab.click("Begin again, with a different trouble")
       (tab, "Forget these nights")
     }
@@ -57,7 +58,7 @@ test "no way of beginning forgets what another tab played after the player was a
 
 // Opens a finished game, and goes as far as the button that offers to forget it.
 fn about_to_ask(way: WayToBegin, width: Int, height: Int) -> (BrowserTab, Text) {
-  tab = open_game(:guilty, fortnight(:guilty, []) + List.filled(8, Move.go_on))
+  tab = open_at(:morning, fortnight(:guilty, []))
   tab.resize(width, height)
   if way == :morning { return (tab, "Begin again, with a different trouble") }
   for label in ["Notebook", "How it works"] { press(tab, label) }

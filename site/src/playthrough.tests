@@ -1,9 +1,10 @@
 // These play all fourteen nights on the page, and hold it to the brief by what's on the screen.
 import test_tabs { BrowserTab, css }
 
-import ./helpers/browsing { choose, on_the_wall, open_game, press }
 import ./details { Detail, Trouble }
+import ./helpers/browsing { choose, on_the_wall, open_game, press }
 import ./helpers/hearing { unheard_words }
+import ./helpers/moves { nights }
 import ./script/nell
 
 with test_tabs
@@ -97,5 +98,5 @@ fn matches_script(said: Str, script: Str) -> Bool {
 
 test "no clicking about makes it panic" {
   set_time_limit(2m)
-  open_game(:guilty, browsing.nights(each(1, 12))).run_random_steps(60)
+  open_game(:guilty, nights(each(1, 12))).run_random_steps(60)
 }

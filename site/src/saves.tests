@@ -4,12 +4,12 @@
 import json
 import test_tabs { css, open_blank_tab }
 
-import ./helpers/browsing {
-  ask, everybody, last_said, look_at_questions, next_night, open_game, press, store_game,
-  until_dark,
-}
 import ./details { Detail, Trouble }
 import ./game { Game, Move, Save }
+import ./helpers/browsing {
+  ask, everybody, last_said, look_at_questions, next_night, open_at, open_game, press, store_game,
+}
+import ./helpers/moves { until_dark }
 import ./retelling
 import ./script/nell
 import ./tale { Tale }
@@ -146,7 +146,7 @@ test "an old save at lights out has its past, with nobody known and every guess 
 }
 
 test "a finished old save has the same count, with the new morning" with test_tabs {
-  tab = open_game(:guilty, old_save(:guilty).moves + List.filled(8, Move.go_on))
+  tab = open_at(:morning, old_save(:guilty))
   expect tab.has_text(css(".needs"), "held 3 of") and tab.is_visible("She tells it her own way")
   expect tab.texts(css(".needed dd")) == List.filled(3, Text("Her story had it."))
   expect tab.texts(css(".who small"))

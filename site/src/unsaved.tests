@@ -2,9 +2,8 @@
 import random
 import test_tabs { BrowserTab, css, open_tab, role, wait }
 
-import ./helpers/browsing {
-  give_name, is_in_view, next_night, nights, open_game, press, store_game,
-}
+import ./helpers/browsing { give_name, is_in_view, next_night, open_game, press, store_game }
+import ./helpers/moves { nights }
 
 with test_tabs
 

@@ -1,6 +1,7 @@
 import test_tabs { css }
 
-import ./helpers/browsing { choose, nights, on_the_wall, open_game, press }
+import ./helpers/browsing { choose, on_the_wall, open_game, press }
+import ./helpers/moves { nights }
 
 with test_tabs
 

@@ -3,9 +3,8 @@ import json
 import test_tabs { BrowserTab, css, open_blank_tab, wait }
 
 import ../details { Detail, Trouble }
-import ./tales { opening, tell_night }
 import ../game { Move, Save }
-import ../tale { Tale }
+import ./moves { Point, until }
 
 // This is what another tab does when it saves. A tab that's frozen doesn't hear of it.
 pub fn store_game(tab: BrowserTab, trouble: Trouble, moves: List<Move>, is_heard: Bool = true) {
@@ -20,38 +19,8 @@ pub fn open_game(trouble: Trouble, moves: List<Move>) -> BrowserTab {
   tab
 }
 
-// The moves that tell the opening story, unchanged, on this many nights.
-pub fn nights(count: Int) -> List<Move> {
-  var moves = opening.map(it => Move.tell(it)) + [:go_on, :go_on]
-  for _ in 1..count { moves.extend([:tell_the_rest, :go_on, :go_on]) }
-  moves
-}
-
-// The moves for all thirteen nights, told like last time apart from a change on the given nights.
-// She has to accept each of `changes`, and to stop each of `stopped`.
-pub fn fortnight(
-  trouble: Trouble,
-  changes: [(Int, Detail)],
-  stopped: [(Int, Detail)] = [],
-) -> List<Move> {
-  var tale = Tale(trouble), moves = List<Move>()
-  for night in 1..=13 {
-    tell_night(edit tale, (changes + stopped).filter(it => it.0 == night).map(it => it.1))
-    var corrected = List<(Int, Detail)>()
-    for beat in tale.beats_of(night) {
-      if beat.reply is :corrects(correction) {
-        corrected.push((night, correction.tried.detail))
-        moves.extend([:tell(correction.tried.detail), :go_on])
-      } else {
-        moves.push(:tell(beat.line.detail))
-      }
-    }
-
-    expect corrected == stopped.filter(it => it.0 == night)
-    moves.extend([:go_on, :go_on])
-  }
-
-  moves
+pub fn open_at(point: Point, save: Save) -> BrowserTab {
+  open_game(save.trouble, until(point, save))
 }
 
 // These wait as a reader would, since the page ignores a click that comes straight after another.
@@ -85,12 +54,6 @@ pub fn is_in_view(tab: BrowserTab, selector: Str, frame: Str = "body") -> Bool {
     and box.x + box.width <= 360.0
     and box.y >= max(around.y, 0.0)
     and box.y + box.height <= min(around.y + around.height, 640.0)
-}
-
-// The moves as far as lights out on this night, with nothing changed or asked.
-pub fn until_dark(night: Int) -> List<Move> {
-  moves = nights(night)
-  moves[..moves.size - 1]
 }
 
 // Goes from one lights out to the next. `start` is how the story begins, and the rest of it is like

@@ -1,9 +1,10 @@
 import test_tabs { BrowserTab, css }
 
-import ../helpers/browsing { choose, fortnight, last_said, on_the_wall, open_game, press }
 import ../details { Trouble }
-import ../game { Game, Move, Save }
+import ../game { Game, Save }
+import ../helpers/browsing { choose, last_said, on_the_wall, open_at, open_game, press }
 import ../helpers/hearing { unheard_words }
+import ../helpers/moves { fortnight }
 import ../ideas
 import ../retelling
 import ../script/nell
@@ -27,8 +28,8 @@ fn chalked(tab: BrowserTab, picture: Str, detail: Detail) -> List<Text> {
 }
 
 // Looks at her story on the last night, on the morning's wall and in "As she told it".
-fn in_her_pictures(trouble: Trouble, moves: List<Move>, look: fn(BrowserTab, Str)) {
-  tab = open_game(trouble, moves + List.filled(6, Move.go_on))
+fn in_her_pictures(save: Save, look: fn(BrowserTab, Str)) {
+  tab = open_at(:her_line(:ending), save)
   look(tab, the_wall)
   press(tab, "Say nothing, and wait")
   look(tab, the_wall)
@@ -39,7 +40,7 @@ fn in_her_pictures(trouble: Trouble, moves: List<Move>, look: fn(BrowserTab, Str
 
 // On a hard day she stops the three details of this boldness that touch her trouble, and so they
 // come back as her ideas. The boldest are only on offer once the braver ones have been told.
-fn all_stopped(trouble: Trouble, boldness: Int) -> List<Move> {
+fn all_stopped(trouble: Trouble, boldness: Int) -> Save {
   braver = Detail.all.filter(it => it.theme == trouble and it.boldness == 1)
   if boldness == 1 {
     return fortnight(trouble, [], stopped: braver.map(it => (4, it)))
@@ -58,10 +59,10 @@ test "for an idea that you never told, she chalks only her suggestion and her si
   var seen = Set<Detail>(), unsaid = Set<Text>()
   for trouble in Trouble.all {
     for boldness in 1..=2 {
-      moves = all_stopped(trouble, boldness)
-      tale = Game.load(Save { trouble, moves }).tale
+      save = all_stopped(trouble, boldness)
+      tale = Game.load(save).tale
       untold = retelling.her_story(tale).map(it => it.detail).filter(it => not tale.has_told(it))
-      in_her_pictures(trouble, moves, (tab, picture) => {
+      in_her_pictures(save, (tab, picture) => {
         for detail in untold {
           seen.add(detail)
           things = chalked(tab, picture, detail)
@@ -83,20 +84,20 @@ test "once you've told an idea of hers, she chalks what you did" {
   place = ideas.her_place(trouble)
   braver = Detail.all.filter(it => it.theme == trouble and it.boldness == 1)
   told: List<(Int, Detail)> = [(5, place), (6, braver[0]), (10, braver[1]), (13, braver[2])]
-  moves = fortnight(trouble, told, stopped: braver.map(it => (4, it)))
+  save = fortnight(trouble, told, stopped: braver.map(it => (4, it)))
   details = told.map(it => it.1)
 
-  notebook = open_game(trouble, moves)
+  notebook = open_at(:her_greeting, save)
   for label in ["Notebook", "Tellings"] { notebook.click(label) }
   yours = details.map(it => chalked(notebook, ".notebook article:first-child", it))
   notebook.close()
-  in_her_pictures(trouble, moves, (tab, picture) => {
+  in_her_pictures(save, (tab, picture) => {
     expect details.map(it => chalked(tab, picture, it)) == yours
   })
 }
 
 test "with no changes she chalks no star, but does chalk the torch that she suggested" {
-  in_her_pictures(:guilty, fortnight(:guilty, []), (tab, picture) => {
+  in_her_pictures(fortnight(:guilty, []), (tab, picture) => {
     expect chalked(tab, picture, :searching) == ["bubble", "eyes looking", "?"]
     expect not has_your_star(tab, picture)
     expect chalked(tab, picture, :peek) == ["Nell", "torch"]
@@ -108,17 +109,17 @@ fn has_your_star(tab: BrowserTab, picture: Str) -> Bool {
 }
 
 test "she chalks your star if you told it once, and then dropped it" {
-  moves = fortnight(:guilty, [(2, :searching), (3, :wicked)])
-  in_her_pictures(:guilty, moves, (tab, picture) => { expect has_your_star(tab, picture) })
-  last_night = open_game(:guilty, moves + List.filled(4, Move.go_on))
+  save = fortnight(:guilty, [(2, :searching), (3, :wicked)])
+  in_her_pictures(save, (tab, picture) => { expect has_your_star(tab, picture) })
+  last_night = open_at(:her_line(:reason), save)
   expect last_said(last_night) == "And it was looking and looking for its star."
 }
 
 const mended_star: List<Text> = ["house", "star", "mended cracks", "shine"]
 
 test "the stars that she stopped are in your chalk, and not in hers" {
-  moves = fortnight(:guilty, [(2, :searching), (6, :letter)], stopped: [(8, :sad), (8, :mend)])
-  eighth = open_game(:guilty, moves[..7 * 8])
+  save = fortnight(:guilty, [(2, :searching), (6, :letter)], stopped: [(8, :sad), (8, :mend)])
+  eighth = open_at(:choosing(8, :companion), save)
   choose(eighth, ["Fox", "Over the sea", "The Dragon", "It's sad, not angry"])
   expect on_the_wall(eighth, "refused") == ["sad"]
   expect chalked(eighth, the_wall, :sad) == ["bubble", "broken star"]
@@ -128,21 +129,19 @@ test "the stars that she stopped are in your chalk, and not in hers" {
   expect chalked(eighth, the_wall, :mend) == mended_star
   eighth.close()
 
-  in_her_pictures(:guilty, moves, (tab, picture) => {
+  in_her_pictures(save, (tab, picture) => {
     expect chalked(tab, picture, :sad) == ["bubble", "heart", "tears"]
     expect chalked(tab, picture, :mend) == ["house", "mended heart", "us"]
   })
 
-  sources = open_game(:guilty, moves + List.filled(6, Move.go_on)).texts(css(".source"))
+  sources = open_at(:her_line(:ending), save).texts(css(".source"))
   expect sources[3] == "Her own idea, from the second Tuesday"
   expect sources[5] == "Her own idea, from the second Wednesday"
 }
 
 test "she chalks the mended star if she stopped it, but let you tell it later" {
-  moves = fortnight(:guilty, [(6, :letter), (9, :mend), (10, :letter)], stopped: [(8, :mend)])
-  in_her_pictures(:guilty, moves, (tab, picture) => {
-    expect chalked(tab, picture, :mend) == mended_star
-  })
+  save = fortnight(:guilty, [(6, :letter), (9, :mend), (10, :letter)], stopped: [(8, :mend)])
+  in_her_pictures(save, (tab, picture) => { expect chalked(tab, picture, :mend) == mended_star })
 }
 
 test "the chalk Nell has her buns, on the bed and at home" {

@@ -1,6 +1,7 @@
 import test_tabs { css }
 
-import ../helpers/browsing { choose, fortnight, is_in_view, nights, open_game }
+import ../helpers/browsing { choose, is_in_view, open_at, open_game }
+import ../helpers/moves { fortnight, nights }
 
 with test_tabs
 
@@ -25,7 +26,7 @@ test "the choices say that she's curious only for the part that she wonders abou
 // laid out as the first of these is, and 200% on 390 by 844 as the second.
 test "with large text, nine choices fit the width and leave four lines for the story" {
   (width, height) = each((240, 427), (195, 422))
-  tab = open_game(:guilty, fortnight(:guilty, [(2, :searching)])[..7 * 8 + 3])
+  tab = open_at(:choosing(8, :reason), fortnight(:guilty, [(2, :searching)]))
   tab.resize(width, height)
   expect tab.count(css(".choice")) == 9 and not tab.overflows_horizontally(css("html"))
   notebook = tab.bounding_box("Notebook")

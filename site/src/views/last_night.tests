@@ -1,10 +1,10 @@
 import test_tabs { BrowserTab, css, wait }
 
-import ../helpers/browsing {
-  ask, choose, fortnight, last_said, next_night, on_the_wall, open_game, press, until_dark,
-}
 import ../details { Detail, Part, Trouble }
-import ../game { Move }
+import ../helpers/browsing {
+  ask, choose, last_said, next_night, on_the_wall, open_at, open_game, press,
+}
+import ../helpers/moves { fortnight, until_dark }
 
 with test_tabs
 
@@ -20,7 +20,7 @@ fn hear_her_story(tab: BrowserTab) {
 }
 
 test "she tells it a part at a time, and the page says where each came from" {
-  tab = open_game(:picked_on, fortnight(:picked_on, standing_up))
+  tab = open_at(:her_greeting, fortnight(:picked_on, standing_up))
   expect tab.texts(css("h2")) == ["Sunday night 14 of 14"] and on_the_wall(tab, "fresh").is_empty()
   hear_her_story(tab)
   expect on_the_wall(tab, "fresh")
@@ -43,7 +43,7 @@ test "she tells it a part at a time, and the page says where each came from" {
 }
 
 test "the same rescue teaches the wrong lesson to a child with a different trouble" {
-  tab = open_game(:left_out, fortnight(:left_out, [
+  tab = open_at(:her_greeting, fortnight(:left_out, [
     (2, :pillow), (3, :hold_hands), (10, :say_stop),
   ]))
   hear_her_story(tab)
@@ -52,12 +52,8 @@ test "the same rescue teaches the wrong lesson to a child with a different troub
   expect tab.texts(css(".nell"))[2] == "Nell: I'm going to tell Marnie to STOP playing with Priya."
 }
 
-fn open_morning(trouble: Trouble, changes: [(Int, Detail)]) -> BrowserTab {
-  open_game(trouble, fortnight(trouble, changes) + List.filled(8, Move.go_on))
-}
-
 test "the morning shows what came of it, and who was who" {
-  tab = open_morning(:picked_on, standing_up[..5] + [(13, :owl)])
+  tab = open_at(:morning, fortnight(:picked_on, standing_up[..5] + [(13, :owl)]))
   expect tab.texts(css(".outcome")) == ["Most of the way there"]
   expect tab.texts(css(".needs"))
     == ["Her story held 2 of the 3 things that she most needed to hear."]
@@ -80,7 +76,7 @@ test "the morning shows what came of it, and who was who" {
 }
 
 test "beginning again clears the wall and brings the next trouble" {
-  tab = open_morning(:left_out, [])
+  tab = open_at(:morning, fortnight(:left_out, []))
   expect tab.texts(css(".outcome")) == ["Somewhere safe to land"]
   press(tab, "Begin again, with a different trouble")
   press(tab, "Forget these nights")
@@ -89,14 +85,14 @@ test "beginning again clears the wall and brings the next trouble" {
 }
 
 test "a double click on the last night doesn't wipe the ending unread" {
-  tab = open_game(:left_out, fortnight(:left_out, []) + List.filled(7, Move.go_on))
+  tab = open_at(:what_she_took, fortnight(:left_out, []))
   tab.click("Tuck her in")
   tab.click("Begin again, with a different trouble")
   expect tab.count(css(".outcome")) == 1 and tab.count(css("dialog")) == 0
 }
 
 test "tapping on where you tucked her in leaves the game at the school gate" {
-  tab = open_game(:guilty, fortnight(:guilty, []) + List.filled(7, Move.go_on))
+  tab = open_at(:what_she_took, fortnight(:guilty, []))
   tab.resize(360, 640)
   tab.hover("Tuck her in")
   for _ in 0..6 {
@@ -113,7 +109,7 @@ test "tapping on where you tucked her in leaves the game at the school gate" {
 
 // She has suggested holding hands, so her story has the companion's name in its rescue.
 test "her telling names her own companion, and the morning compares it with the first night" {
-  tab = open_game(:picked_on, fortnight(:picked_on, [(2, :forest), (13, :owl)]))
+  tab = open_at(:her_greeting, fortnight(:picked_on, [(2, :forest), (13, :owl)]))
   hear_her_story(tab)
   expect tab.texts(css(".nell"))[5]
     == "Nell: So me and Owl both stood up, and we held hands. Like this."
@@ -123,16 +119,13 @@ test "her telling names her own companion, and the morning compares it with the 
 }
 
 test "a danger that came too late isn't the one that the morning explains" {
-  tab = open_morning(:guilty, [(13, :giant)])
+  tab = open_at(:morning, fortnight(:guilty, [(13, :giant)]))
   expect tab.texts(css(".who p"))[1]
     == "The Dragon was Mr Bell, the teacher whose snow globe she broke."
 }
 
 test "one thing that she needed is enough for her to say what's wrong" {
-  tab = open_game(
-    :guilty,
-    fortnight(:guilty, [(2, :peek), (7, :own_up)]) + List.filled(7, Move.go_on),
-  )
+  tab = open_at(:what_she_took, fortnight(:guilty, [(2, :peek), (7, :own_up)]))
   expect tab.texts(css(".nell"))[0].contains("It was me that broke Mr Bell's snow globe")
   expect tab.texts(css(".nell"))[2].contains("You can say it was you, and the sky stays up.")
 }
@@ -156,33 +149,33 @@ fn Retold.adds(self, things: [Str]) -> List<Text> {
 }
 
 test "an idea that you never told has no star unless she suggested one" {
-  reason = hear_part(open_game(:guilty, fortnight(:guilty, [])), :reason, 6)
+  reason = hear_part(open_at(:her_greeting, fortnight(:guilty, [])), :reason, 6)
   expect reason.source == "Her own idea, from the first Saturday"
   expect reason.adds(["star"]) == [] and reason.line.contains("lost something")
 }
 
 test "an idea that you never told has no knees unless she suggested them" {
-  rescue = hear_part(open_game(:picked_on, fortnight(:picked_on, [])), :rescue, 10)
+  rescue = hear_part(open_at(:her_greeting, fortnight(:picked_on, [])), :rescue, 10)
   expect rescue.source == "Her own idea, from the second Wednesday"
   expect rescue.adds(["knees"]) == [] and rescue.line.contains("held hands")
 }
 
 test "an ending that she stopped, and then suggested, has nothing from the stopped line" {
-  tab = open_game(:guilty, fortnight(:guilty, [(2, :letter)], stopped: [(8, :mend)]))
+  tab = open_at(:her_greeting, fortnight(:guilty, [(2, :letter)], stopped: [(8, :mend)]))
   ending = hear_part(tab, :ending, 9)
   expect ending.source == "Her own idea, from the second Tuesday"
   expect ending.adds(["glue", "crack", "shone"]) == [] and ending.line.contains("mended")
 }
 
 test "a rescue that she stopped, and then suggested, has nothing from the stopped line" {
-  tab = open_game(:guilty, fortnight(:guilty, [(2, :peek)], stopped: [(8, :own_up)]))
+  tab = open_at(:her_greeting, fortnight(:guilty, [(2, :peek)], stopped: [(8, :own_up)]))
   rescue = hear_part(tab, :rescue, 9)
   expect rescue.source == "Her own idea, from the second Tuesday"
   expect rescue.adds(["sorry", "sky"]) == [] and rescue.line.contains("it was me")
 }
 
 test "trying her idea on a night when she stops you doesn't give her the star" {
-  tab = open_game(:guilty, fortnight(:guilty, [], stopped: [(8, :searching)]))
+  tab = open_at(:her_greeting, fortnight(:guilty, [], stopped: [(8, :searching)]))
   reason = hear_part(tab, :reason, 6)
   expect reason.source == "Her own idea, from the first Saturday"
   expect reason.adds(["star"]) == [] and reason.line.contains("lost something")
@@ -190,13 +183,13 @@ test "trying her idea on a night when she stops you doesn't give her the star" {
 
 test "once you've told her idea, even only once, it has your star and is still credited to her" {
   changes = each([(9, Detail.searching)], [(13, Detail.searching)])
-  reason = hear_part(open_game(:guilty, fortnight(:guilty, changes)), :reason, 6)
+  reason = hear_part(open_at(:her_greeting, fortnight(:guilty, changes)), :reason, 6)
   expect reason.source == "Her own idea, from the first Saturday"
   expect reason.line == "Nell: And it was looking and looking for its star."
 }
 
 test "a detail that you told and dropped before she suggested it isn't called her own idea" {
-  tab = open_game(:guilty, fortnight(:guilty, [(2, :searching), (3, :wicked)]))
+  tab = open_at(:her_greeting, fortnight(:guilty, [(2, :searching), (3, :wicked)]))
   reason = hear_part(tab, :reason, 6)
   expect reason.suggestion == "Nell: What if the Dragon has lost something, and it's only looking?"
   expect reason.source == "You had told this, and she asked for it back on the first Saturday"
@@ -215,7 +208,7 @@ test "she's said to have asked for it back, whether or not you then told it agai
     ([(2, Detail.searching)].list(), "You first told this on the first Tuesday"),
     ([(7, Detail.searching)].list(), "Her own idea, from the first Saturday"),
   )
-  reason = hear_part(open_game(:guilty, fortnight(:guilty, changes)), :reason, 6)
+  reason = hear_part(open_at(:her_greeting, fortnight(:guilty, changes)), :reason, 6)
   expect reason.line == "Nell: And it was looking and looking for its star."
   expect reason.source == credit
 }
@@ -238,28 +231,26 @@ test "a wish that she made in answer to you counts as asking for it back" {
 }
 
 test "she may claim an ending that you told and dropped, and it's offered as her idea" {
-  moves = fortnight(:guilty, [(6, :letter), (9, :mend), (10, :letter)], stopped: [(8, :mend)])
-
-  // Each night is eight moves, and her correction adds one. This is lights out on the tenth.
-  tab = open_game(:guilty, moves[..80])
+  save = fortnight(:guilty, [(6, :letter), (9, :mend), (10, :letter)], stopped: [(8, :mend)])
+  tab = open_at(:lights_out(10), save)
   expect last_said(tab) == "What if we went back and mended it? I thought of that myself."
   press(tab, "Good night, Nell")
   choose(tab, ["Fox", "Over the sea", "The Dragon", "It's just wicked", "She hides"])
   expect tab.texts(css("[data-kind=her_idea] .label")) == ["They go back to help"]
   expect tab.texts(css("[data-kind=her_idea] small")) == ["her idea"]
 
-  ending = hear_part(open_game(:guilty, moves), :ending, 10)
+  ending = hear_part(open_at(:her_greeting, save), :ending, 10)
   expect ending.line.contains("glue")
   expect ending.source == "You had told this, and she asked for it back on the second Wednesday"
 }
 
 test "a parent who did tell the knees, the sky or the glue still hears them" {
-  tab = open_game(:picked_on, fortnight(:picked_on, [(3, :hold_hands)]))
+  tab = open_at(:her_greeting, fortnight(:picked_on, [(3, :hold_hands)]))
   hear_her_story(tab)
   expect tab.texts(css(".nell"))[5] == "Nell: So me and Fox held hands, even with the knees."
 
   other =
-    open_game(:guilty, fortnight(:guilty, [(2, :peek), (6, :letter), (7, :own_up), (9, :mend)]))
+    open_at(:her_greeting, fortnight(:guilty, [(2, :peek), (6, :letter), (7, :own_up), (9, :mend)]))
   hear_her_story(other)
   expect other.texts(css(".nell"))[5..] == [
     "Nell: So I came out, and I said, it was me, I'm sorry. And the sky stayed up.",
@@ -268,21 +259,21 @@ test "a parent who did tell the knees, the sky or the glue still hears them" {
 }
 
 test "what she took from a rescue that she stopped doesn't lean on the stopped line" {
-  moves = fortnight(:guilty, [(2, :peek)], stopped: [(8, :own_up)])
-  lesson = open_game(:guilty, moves + List.filled(7, Move.go_on)).texts(css(".nell"))[2]
+  save = fortnight(:guilty, [(2, :peek)], stopped: [(8, :own_up)])
+  lesson = open_at(:what_she_took, save).texts(css(".nell"))[2]
   expect lesson == "Nell: You can say it was you. And then it stops being Sam."
 }
 
 // The morning has her say "six words", so she needs six of her own if she never heard yours.
 test "she doesn't count the words of a question that nobody asked" {
-  moves = fortnight(:left_out, [(2, :wave)], stopped: [(8, :invite)])
-  lesson = open_game(:left_out, moves + List.filled(7, Move.go_on)).texts(css(".nell"))[2]
+  save = fortnight(:left_out, [(2, :wave)], stopped: [(8, :invite)])
+  lesson = open_at(:what_she_took, save).texts(css(".nell"))[2]
   expect lesson
     == "Nell: You can just ask. Can I play with you two? It's only six words. I counted."
 }
 
 test "what she took from peeking out has nothing from owning up" {
-  tab = open_game(:guilty, fortnight(:guilty, []) + List.filled(7, Move.go_on))
+  tab = open_at(:what_she_took, fortnight(:guilty, []))
   expect tab.texts(css(".taken-from"))[1] == "She peeks out"
   expect tab.texts(css(".nell"))[2]
     == "Nell: I could look at Mr Bell when he does the register. I've been looking at his shoes."

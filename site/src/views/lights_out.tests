@@ -1,11 +1,12 @@
 import test_tabs { css, wait }
 
-import ../helpers/browsing {
-  ask, choose, everybody, is_in_view, last_said, look_at_questions, next_night, nights, open_game,
-  press, store_game, until_dark, why_nothing_is_open,
-}
 import ../details { Trouble }
 import ../game { Move }
+import ../helpers/browsing {
+  ask, choose, everybody, is_in_view, last_said, look_at_questions, next_night, open_game, press,
+  store_game, why_nothing_is_open,
+}
+import ../helpers/moves { nights, until_dark }
 
 with test_tabs
 

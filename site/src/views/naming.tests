@@ -1,8 +1,7 @@
 import test_tabs { BrowserTab, css, wait }
 
-import ../helpers/browsing {
-  choose, give_name, is_in_view, nights, offered, open_game, press, store_game,
-}
+import ../helpers/browsing { choose, give_name, is_in_view, offered, open_game, press, store_game }
+import ../helpers/moves { nights }
 
 with test_tabs
 

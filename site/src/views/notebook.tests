@@ -1,10 +1,9 @@
 import test_tabs { BrowserTab, css, open_tab }
 
-import ../helpers/browsing {
-  ask, choose, fortnight, is_in_view, next_night, nights, open_game, press, until_dark,
-}
-import ../details { Trouble }
-import ../game { Move }
+import ../details { Part, Trouble }
+import ../game { Move, Save }
+import ../helpers/browsing { ask, choose, is_in_view, next_night, open_at, open_game, press }
+import ../helpers/moves { fortnight, nights, until_dark }
 
 with test_tabs
 
@@ -25,7 +24,7 @@ test "the clues have what she's said so far, and nothing that she's yet to say" 
 }
 
 test "the tellings have each night's own words and picture, with its changes marked" {
-  tab = open_game(:guilty, fortnight(:guilty, [(3, :storm)]))
+  tab = open_at(:her_greeting, fortnight(:guilty, [(3, :storm)]))
   tab.click("Notebook")
   tab.click("Tellings")
   expect tab.count(css(".notebook .line")) == 13 * 6
@@ -45,7 +44,7 @@ fn latest_telling(tab: BrowserTab) -> List<Text> {
 }
 
 test "her telling is at the top from her first line on, and has what she took once she says it" {
-  tab = open_game(:guilty, fortnight(:guilty, []))
+  tab = open_at(:her_greeting, fortnight(:guilty, []))
   expect latest_telling(tab)[0] == "Night 13, the second Saturday"
   for label in ["Sit in the listening place", "And then?"] { press(tab, label) }
   expect latest_telling(tab) == [
@@ -78,23 +77,29 @@ test "her telling is at the top from her first line on, and has what she took on
 
 test "at each step of her night, the notebook gains just what's been on the page, but her greeting" {
   set_time_limit(2m)
-  (trouble, moves) = each(
-    (Trouble.left_out, fortnight(:left_out, [(2, :wave)], stopped: [(8, :invite)])),
-    (Trouble.picked_on, [Move.name(:owl, "Hoot")] + fortnight(:picked_on, [(13, :owl)])),
-    (Trouble.guilty, fortnight(:guilty, [(2, :peek), (7, :own_up)])),
+  with_hoot = [Move.name(:owl, "Hoot")] + fortnight(:picked_on, [(13, :owl)]).moves
+  save = each(
+    fortnight(:left_out, [(2, :wave)], stopped: [(8, :invite)]),
+    Save { trouble: :picked_on, moves: with_hoot },
+    fortnight(:guilty, [(2, :peek), (7, :own_up)]),
   )
-  tab = open_game(trouble, moves)
+  tab = open_at(:her_greeting, save)
   opening = tab.texts(css(".words > *"))
   earlier = whole_notebook(tab)
   expect not earlier.has(opening[1])
   var heard: List<Text> = ["Night 14, the second Sunday"]
-  for step in 1..=8 {
+  for _ in Part.all {
     press(tab, css("footer button"))
     shown = tab.texts(css(".words > *"))
-    if step <= 6 { heard += shown[shown.size - 2..] }
-    if step == 7 { heard += shown }
+    heard += shown[shown.size - 2..]
     expect whole_notebook(tab) == heard + earlier
   }
+
+  press(tab, "Say nothing, and wait")
+  heard += tab.texts(css(".words > *"))
+  expect whole_notebook(tab) == heard + earlier
+  press(tab, "Tuck her in")
+  expect whole_notebook(tab) == heard + earlier
 }
 
 // Every title and paragraph that could have her words, starting with the tellings.
