@@ -1,7 +1,8 @@
 import test_tabs { css, open_tab, wait }
 
 import ./details { Trouble }
-import ./helpers/browsing { choose, last_said, open_at, open_game, press, store_game }
+import ./helpers/bookmark { store_game, store_text }
+import ./helpers/browsing { choose, last_said, open_at, open_game, press }
 import ./helpers/moves { fortnight, nights }
 
 with test_tabs
@@ -131,7 +132,7 @@ test "a welcome that has fallen behind doesn't erase the game in another tab" {
 
 test "a save that can't be read leads to the welcome" {
   tab = open_tab("/")
-  tab.store(:local, "bookmark", `{"save":{"trouble":"homework"}}`)
+  store_text(tab, `{"save":{"trouble":"homework"}}`)
   tab.reload()
   press(tab, "Go upstairs")
   expect tab.is_visible("Who flies with her?")

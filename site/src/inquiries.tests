@@ -1,9 +1,9 @@
 // Whole games with questions, played on the page.
-import test_tabs { BrowserTab, css }
+import test_tabs { css }
 
 import ./helpers/browsing {
-  ask, choose, everybody, last_said, look_at_questions, next_night, open_game, press,
-  why_nothing_is_open,
+  ask, choose, everybody, go_on_to_morning, hear_her_story, last_said, look_at_questions,
+  next_night, open_game, press, why_nothing_is_open,
 }
 import ./helpers/moves { until_dark }
 
@@ -12,12 +12,6 @@ with test_tabs
 const fox = "Who is Fox like?"
 const dragon = "Who is the Dragon like?"
 const to_the_danger: List<Str> = ["Fox", "Over the sea", "The Dragon"]
-
-// This starts at lights out on night 13.
-fn hear_her_story(tab: BrowserTab) {
-  for label in ["Good night, Nell", "Sit in the listening place"] { press(tab, label) }
-  for _ in 0..5 { press(tab, "And then?") }
-}
 
 test "a wrong guess, and then a right one, are there in the morning" {
   set_time_limit(3m)
@@ -53,6 +47,7 @@ test "a wrong guess, and then a right one, are there in the morning" {
   expect look_at_questions(tab) == [dragon, "You know that Fox is Sam.", spent, spent, spent]
 
   for _ in 7..=13 { next_night(tab) }
+  press(tab, "Good night, Nell")
   hear_her_story(tab)
   press(tab, "Say nothing, and wait")
   expect tab.texts(css(".nell"))[0] == "Nell: It's only a story. But I did think some things."
@@ -95,10 +90,11 @@ test "asking leads her to the boldest rescue, which reaches her story untold" {
   expect ask(tab, ["The rescue"]) == "I told you on the first Sunday. I said, “{wish}”"
 
   for _ in 10..=13 { next_night(tab) }
+  press(tab, "Good night, Nell")
   hear_her_story(tab)
   expect tab.texts(css(".nell"))[5] == "Nell: So I came out, and I said, it was me. It was ME."
   expect tab.texts(css(".source"))[4] == "Her own idea, from the first Sunday"
-  for label in ["Say nothing, and wait", "Tuck her in"] { press(tab, label) }
+  go_on_to_morning(tab)
   expect tab.has_text(css(".needs"), "held 1 of")
 }
 
@@ -153,6 +149,7 @@ test "a dropped reason that she wishes for is asked back, and her own ideas move
     (6, "What if I had a little peek out? With a torch."),
     (10, "What if I sent the Dragon a picture, at the end?"),
   ]
+  press(tab, "Good night, Nell")
   hear_her_story(tab)
   expect tab.texts(css(".source"))[3]
     == "You had told this, and she asked for it back on the first Friday"

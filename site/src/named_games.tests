@@ -3,8 +3,8 @@ import test_tabs { BrowserTab, css }
 
 import ./game { Move }
 import ./helpers/browsing {
-  ask, choose, give_name, last_said, look_at_questions, next_night, offered, on_the_wall, open_game,
-  press,
+  ask, choose, give_name, go_on_to_morning, hear_her_story, last_said, look_at_questions,
+  next_night, offered, on_the_wall, open_game, press,
 }
 import ./helpers/moves { nights, until_dark }
 
@@ -53,11 +53,11 @@ test "Fox is Pickle from the first line to the morning, and not in the next game
   for _ in 3..=13 { next_night(tab) }
   press(tab, "Good night, Nell")
   expect not tab.is_visible("Give a name")
-  press(tab, "Sit in the listening place")
+  hear_her_story(tab, as_far_as: :companion)
   expect last_said(tab)
     == "Once upon a time it was me. And my bed went out the window, and Pickle did the steering."
-  for _ in 0..5 { press(tab, "And then?") }
-  for label in ["Say nothing, and wait", "Tuck her in"] { press(tab, label) }
+  hear_her_story(tab)
+  go_on_to_morning(tab)
   expect tab.texts(css(".who p"))[0] == "Pickle was Sam, her friend, who got the blame."
   press(tab, "Begin again, with a different trouble")
   press(tab, "Forget these nights")
@@ -129,10 +129,10 @@ test "a name that's given on the last of your nights is in her story and the mor
     press(tab, label)
   }
 
-  press(tab, "Sit in the listening place")
+  hear_her_story(tab, as_far_as: :companion)
   expect last_said(tab).ends_with("and Hoot had the map.")
-  for _ in 0..5 { press(tab, "And then?") }
+  hear_her_story(tab)
   expect not tab.screen().contains("Owl")
-  for label in ["Say nothing, and wait", "Tuck her in"] { press(tab, label) }
+  go_on_to_morning(tab)
   expect tab.texts(css(".who p"))[0] == "Hoot was Sam, her friend, who got the blame."
 }

@@ -1,7 +1,7 @@
-import json
 import test_tabs { BrowserTab, css, open_tab, wait }
 
-import ./helpers/browsing { open_at, open_game, press, store_game }
+import ./helpers/bookmark { store_game, store_text, stored_save, stored_text }
+import ./helpers/browsing { open_at, open_game, press }
 import ./helpers/moves { fortnight, nights }
 
 with test_tabs
@@ -25,18 +25,12 @@ fn about_to_begin(way: WayToBegin) -> (BrowserTab, Text) {
   }
 }
 
-fn stored_text(tab: BrowserTab) -> Text {
-  tab.stored(:local, "bookmark") else panic("nothing is saved")
-}
-
-fn saved_in(tab: BrowserTab) -> Save? { json.decode<Bookmark>(stored_text(tab)).save }
-
 test "every way of beginning replaces the game that the player meant to forget" {
   way = each(WayToBegin.all)
   (tab, button) = about_to_begin(way)
   press(tab, button)
-  expect saved_in(tab)?.moves == some([])
-  expect way == :welcome or saved_in(tab)?.trouble == :left_out
+  expect stored_save(tab)?.moves == some([])
+  expect way == :welcome or stored_save(tab)?.trouble == :left_out
 }
 
 test "no way of beginning forgets what another tab played after the player was asked" {
@@ -52,7 +46,7 @@ test "no way of beginning forgets what another tab played after the player was a
 
   // A tab that hears of it draws their game, and only an open question keeps its button.
   if way != :welcome or not is_heard { press(tab, button) }
-  expect saved_in(tab) == theirs and not tab.is_visible(button)
+  expect stored_save(tab) == theirs and not tab.is_visible(button)
   expect tab.is_visible("night 3 of 14")
 }
 
@@ -118,7 +112,7 @@ test "a yes at the school gate only catches up with a game that another tab has 
   press(second, "Forget these nights")
   press(second, "Owl")
   press(first, "Forget these nights")
-  expect saved_in(first) == Save { trouble: :left_out, moves: [:tell(:owl)] }
+  expect stored_save(first) == Save { trouble: :left_out, moves: [:tell(:owl)] }
   expect first.count(css(".line")) == 1 and first.screen() == second.screen()
 }
 
@@ -126,8 +120,9 @@ const lost_notice = "Your saved game couldn't be read, so this will be a new one
 
 test "the welcome says that a save couldn't be read, on every visit until a game is begun" {
   tab = open_game(:guilty, nights(3))
-  half = stored_text(tab).first_bytes(stored_text(tab).size / 2)
-  tab.store(:local, "bookmark", half)
+  whole = stored_text(tab) else panic("nothing is saved")
+  half = whole.first_bytes(whole.size / 2)
+  store_text(tab, half)
   for _ in 0..2 {
     tab.reload()
     expect tab.is_visible(lost_notice) and stored_text(tab) == half
@@ -143,11 +138,11 @@ test "the welcome says that a save couldn't be read, on every visit until a game
 test "wherever a save is cut off or garbled, the welcome says so and leaves its text alone" {
   set_time_limit(3m)
   tab = open_game(:guilty, [:tell(:fox)])
-  whole = stored_text(tab)
+  whole = stored_text(tab) else panic("nothing is saved")
   var unmentioned = List<Text>()
   for at in 0..whole.size {
     for damaged in [Text(whole[..at]), "{whole[..at]}#{whole[at + 1..]}"] {
-      tab.store(:local, "bookmark", damaged)
+      store_text(tab, damaged)
       tab.reload()
       if not tab.is_visible(lost_notice) { unmentioned.push(damaged) }
       expect stored_text(tab) == damaged
@@ -163,7 +158,7 @@ test "someone who has no save is never told that it couldn't be read" {
   press(tab, "Go upstairs")
 
   // A click after the storage was cleared stores a bookmark with no game in it.
-  tab.store(:local, "bookmark", none, is_heard: false)
+  store_text(tab, none, is_heard: false)
   press(tab, "Fox")
   for _ in 0..2 {
     expect tab.is_visible("Go upstairs") and not tab.is_visible(lost_notice)
@@ -173,7 +168,8 @@ test "someone who has no save is never told that it couldn't be read" {
 
 test "a save with a name too many still opens" {
   tab = open_game(:guilty, nights(3))
-  tab.store(:local, "bookmark", stored_text(tab).replace(`"moves"`, `"note":1,"moves"`))
+  whole = stored_text(tab) else panic("nothing is saved")
+  store_text(tab, whole.replace(`"moves"`, `"note":1,"moves"`))
   tab.reload()
   expect tab.is_visible("night 4 of 14")
 }

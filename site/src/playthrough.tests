@@ -2,7 +2,7 @@
 import test_tabs { BrowserTab, css }
 
 import ./details { Detail, Trouble }
-import ./helpers/browsing { choose, on_the_wall, open_game, press }
+import ./helpers/browsing { choose, hear_her_story, on_the_wall, open_game, press }
 import ./helpers/hearing { unheard_words }
 import ./helpers/moves { nights }
 import ./script/nell
@@ -71,8 +71,7 @@ test "every quotation was really told, and her story has nothing from anywhere e
   for _ in 1..=13 { tell_a_night(tab, edit memory) }
   expect memory.corrections > 15
 
-  press(tab, "Sit in the listening place")
-  for _ in 0..5 { press(tab, "And then?") }
+  hear_her_story(tab)
   hers = on_the_wall(tab, "fresh")
   expect hers.size == 6
   for name in hers.filter(it => not memory.details.has(it)) {

@@ -6,8 +6,9 @@ import test_tabs { css, open_blank_tab }
 
 import ./details { Detail, Trouble }
 import ./game { Game, Move, Save }
+import ./helpers/bookmark { store_game, store_text, stored_text }
 import ./helpers/browsing {
-  ask, everybody, last_said, look_at_questions, next_night, open_at, open_game, press, store_game,
+  ask, everybody, last_said, look_at_questions, next_night, open_at, open_game, press,
 }
 import ./helpers/moves { until_dark }
 import ./retelling
@@ -91,7 +92,7 @@ test "the page opens an old save with the same changes and suggestions in its no
     with test_tabs {
   trouble = each(Trouble.all)
   tab = open_blank_tab()
-  tab.store(:local, "bookmark", `{"save":` + file("{trouble.name}.json") + `}`)
+  store_text(tab, `{"save":` + file("{trouble.name}.json") + `}`)
   tab.visit("/")
   expect tab.is_visible("Sit in the listening place")
   tab.click("Notebook")
@@ -126,7 +127,7 @@ const fifth_lights_out = `{"save":{"trouble":"guilty","moves":[{"tell":"fox"},{"
 test "an old save at lights out has its past, with nobody known and every guess open"
     with test_tabs {
   tab = open_blank_tab()
-  tab.store(:local, "bookmark", fifth_lights_out)
+  store_text(tab, fifth_lights_out)
   tab.visit("/")
   for character in ["Fox", "the Dragon"] {
     expect look_at_questions(tab, ["Who is {character} like?"]) == everybody
@@ -158,7 +159,7 @@ test "questions are saved as moves, and her answers are the same after a reload"
   ask(tab, ["Who is the Dragon like?", "Mr Bell"])
   next_night(tab)
   ask(tab, ["The reason"])
-  stored = tab.stored(:local, "bookmark") else panic("nothing is saved")
+  stored = stored_text(tab) else panic("nothing is saved")
   expect stored.ends_with(
     `{"ask":{"guess":["danger","mr_bell"]}},"go_on","tell_the_rest","go_on",{"ask":{"opinion":"reason"}}]}}`
   )

@@ -2,7 +2,8 @@
 import random
 import test_tabs { BrowserTab, css, open_tab, role, wait }
 
-import ./helpers/browsing { give_name, is_in_view, next_night, open_game, press, store_game }
+import ./helpers/bookmark { store_game, stored_text }
+import ./helpers/browsing { give_name, is_in_view, next_night, open_game, press }
 import ./helpers/moves { nights }
 
 with test_tabs
@@ -72,14 +73,12 @@ test "whatever happens, the page has its one notice just while a reload would lo
   var would_lose = false, is_overtaken = false
   for _ in 0..25 {
     step = steps[rng.below(steps.size)]
-    before = tab.stored(:local, "bookmark")
+    before = stored_text(tab)
     take_step(tab, other, step)
 
     // Once another tab has saved first, this one saves nothing more, even if both made the same
     // move.
-    if step == :play_elsewhere and would_lose and tab.stored(:local, "bookmark") != before {
-      is_overtaken = true
-    }
+    if step == :play_elsewhere and would_lose and stored_text(tab) != before { is_overtaken = true }
 
     if step == :reload { is_overtaken = false }
     other.reload()

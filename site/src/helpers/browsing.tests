@@ -1,16 +1,10 @@
 // Steps that the page tests share.
-import json
 import test_tabs { BrowserTab, css, open_blank_tab, wait }
 
-import ../details { Detail, Trouble }
+import ../details { Detail, Part, Trouble }
 import ../game { Move, Save }
+import ./bookmark { store_game }
 import ./moves { Point, until }
-
-// This is what another tab does when it saves. A tab that's frozen doesn't hear of it.
-pub fn store_game(tab: BrowserTab, trouble: Trouble, moves: List<Move>, is_heard: Bool = true) {
-  text = "\{\"save\":{json.encode(Save { trouble, moves })}}"
-  tab.store(:local, "bookmark", text, is_heard: is_heard)
-}
 
 pub fn open_game(trouble: Trouble, moves: List<Move>) -> BrowserTab {
   tab = open_blank_tab()
@@ -66,6 +60,19 @@ pub fn next_night(tab: BrowserTab, start: [Str] = []) {
     if start.is_empty() { "Tell it all like last time" } else { "Tell the rest like last time" },
   )
   press(tab, "Turn out the light")
+}
+
+// Goes from her greeting on the last night to the line for this part. It can be called again, to
+// hear more.
+pub fn hear_her_story(tab: BrowserTab, as_far_as: Part = :ending) {
+  for line in tab.count(css(".words .source"))..=Int(as_far_as) {
+    press(tab, if line == 0 { "Sit in the listening place" } else { "And then?" })
+  }
+}
+
+// Goes from the end of her story, by way of what she took from it, to the school gate.
+pub fn go_on_to_morning(tab: BrowserTab) {
+  for label in ["Say nothing, and wait", "Tuck her in"] { press(tab, label) }
 }
 
 // Returns her answer.

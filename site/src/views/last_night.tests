@@ -2,7 +2,8 @@ import test_tabs { BrowserTab, css, wait }
 
 import ../details { Detail, Part, Trouble }
 import ../helpers/browsing {
-  ask, choose, last_said, next_night, on_the_wall, open_at, open_game, press,
+  ask, choose, go_on_to_morning, hear_her_story, last_said, next_night, on_the_wall, open_at,
+  open_game, press,
 }
 import ../helpers/moves { fortnight, until_dark }
 
@@ -13,11 +14,6 @@ const standing_up: List<(Int, Detail)> = [
   (2, :showing_off), (3, :hold_hands), (5, :light_on), (7, :say_stop), (10, :tell_all),
   (11, :no_fault),
 ]
-
-fn hear_her_story(tab: BrowserTab) {
-  press(tab, "Sit in the listening place")
-  for _ in 0..5 { press(tab, "And then?") }
-}
 
 test "she tells it a part at a time, and the page says where each came from" {
   tab = open_at(:her_greeting, fortnight(:picked_on, standing_up))
@@ -113,8 +109,7 @@ test "her telling names her own companion, and the morning compares it with the 
   hear_her_story(tab)
   expect tab.texts(css(".nell"))[5]
     == "Nell: So me and Owl both stood up, and we held hands. Like this."
-  press(tab, "Say nothing, and wait")
-  press(tab, "Tuck her in")
+  go_on_to_morning(tab)
   expect tab.count(css("figure:first-child [data-detail=sea]")) == 1
 }
 

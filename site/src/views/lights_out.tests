@@ -2,9 +2,10 @@ import test_tabs { css, wait }
 
 import ../details { Trouble }
 import ../game { Move }
+import ../helpers/bookmark { store_game, stored_text }
 import ../helpers/browsing {
   ask, choose, everybody, is_in_view, last_said, look_at_questions, next_night, open_game, press,
-  store_game, why_nothing_is_open,
+  why_nothing_is_open,
 }
 import ../helpers/moves { nights, until_dark }
 
@@ -56,10 +57,10 @@ test "a guess in a tab that hasn't heard of tonight's guess only brings it up to
   fifth = to_the_wall + [:go_on, :tell_the_rest, :go_on]
   tab = open_game(:picked_on, fifth)
   store_game(tab, :picked_on, fifth + [:ask(:guess(:danger, :theo))], is_heard: false)
-  theirs = tab.stored(:local, "bookmark")
+  theirs = stored_text(tab)
   expect ask(tab, ["Who is the Dragon like?", "Callum"]).starts_with("No.")
   expect tab.texts(css(".you")) == ["You: Is the Dragon a bit like Theo?"]
-  expect tab.stored(:local, "bookmark") == theirs
+  expect stored_text(tab) == theirs
 
   for _ in 6..=7 { next_night(tab) }
   expect look_at_questions(tab, ["Who is Fox like?"]) == everybody
@@ -77,12 +78,12 @@ test "a question in another tab shuts the names in this one" {
 
 test "a double click neither picks a name, nor says good night on backing out" {
   tab = open_game(:guilty, until_dark(2))
-  before = tab.stored(:local, "bookmark")
+  before = stored_text(tab)
   press(tab, "Ask her one thing")
   for label in ["Who is Fox like?", "Callum"] { tab.click(css(".choice .label", text: label)) }
   wait(1s)
   for label in ["Never mind", "Good night, Nell"] { tab.click(label) }
-  expect tab.stored(:local, "bookmark") == before
+  expect stored_text(tab) == before
 }
 
 test "Enter or Escape backs out without asking" {

@@ -1,6 +1,7 @@
 import test_tabs { BrowserTab, css, wait }
 
-import ../helpers/browsing { choose, give_name, is_in_view, offered, open_game, press, store_game }
+import ../helpers/bookmark { store_game, stored_text }
+import ../helpers/browsing { choose, give_name, is_in_view, offered, open_game, press }
 import ../helpers/moves { nights }
 
 with test_tabs
@@ -13,7 +14,7 @@ fn try_name(tab: BrowserTab, typed: Str) -> Text {
 
 test "a name that breaks a rule is refused with the reason, and nothing changes" {
   tab = open_game(:guilty, [])
-  before = (tab.screen(), tab.stored(:local, "bookmark"))
+  before = (tab.screen(), stored_text(tab))
   press(tab, "Give a name")
   expect ["Bartholomew J", "R2D2", "[danger]", "-Pip", "bear", "mr bell", "NELL", " "].map(
     typed => try_name(tab, typed)
@@ -29,7 +30,7 @@ test "a name that breaks a rule is refused with the reason, and nothing changes"
       "A name needs at least one letter.",
     ]
   press(tab, "Never mind")
-  expect (tab.screen(), tab.stored(:local, "bookmark")) == before
+  expect (tab.screen(), stored_text(tab)) == before
 }
 
 test "a name can be changed, and another animal can't have it" {
@@ -49,14 +50,14 @@ test "a name can be changed, and another animal can't have it" {
 
 test "backing out changes nothing, and forgets what was typed" {
   tab = open_game(:guilty, [])
-  before = (tab.screen(), tab.stored(:local, "bookmark"))
+  before = (tab.screen(), stored_text(tab))
   for is_by_key in [true, false] {
     press(tab, "Give a name")
     expect tab.value(css(".naming input")) == ""
     tab.type(css(".naming input"), "Pickle")
     if is_by_key { tab.press("escape") } else { tab.click("Never mind") }
     wait(400ms)
-    expect (tab.screen(), tab.stored(:local, "bookmark")) == before
+    expect (tab.screen(), stored_text(tab)) == before
   }
 }
 
@@ -83,14 +84,14 @@ test "a name outlasts a reload, and a tab that hasn't heard of it is only brough
   give_name(tab, "fox", "Pickle")
   tab.reload()
   expect offered(tab) == ["Pickle", "Bear", "Owl"]
-  saved = tab.stored(:local, "bookmark")
+  saved = stored_text(tab)
   expect saved == `{"save":{"trouble":"guilty","moves":[{"name":["fox","Pickle"]}]}}`
 
   behind = open_game(:guilty, [])
   store_game(behind, :guilty, [:name(:fox, "Pickle")], is_heard: false)
   expect offered(behind) == ["Fox", "Bear", "Owl"]
   give_name(behind, "owl", each("Hoot", "Pickle", "R2D2"))
-  expect offered(behind) == ["Pickle", "Bear", "Owl"] and behind.stored(:local, "bookmark") == saved
+  expect offered(behind) == ["Pickle", "Bear", "Owl"] and stored_text(behind) == saved
 }
 
 test "the dialog closes if another tab tells the first line" {

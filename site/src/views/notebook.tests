@@ -2,7 +2,10 @@ import test_tabs { BrowserTab, css, open_tab }
 
 import ../details { Part, Trouble }
 import ../game { Move, Save }
-import ../helpers/browsing { ask, choose, is_in_view, next_night, open_at, open_game, press }
+import ../helpers/bookmark { store_text }
+import ../helpers/browsing {
+  ask, choose, go_on_to_morning, hear_her_story, is_in_view, next_night, open_at, open_game, press,
+}
 import ../helpers/moves { fortnight, nights, until_dark }
 
 with test_tabs
@@ -46,7 +49,7 @@ fn latest_telling(tab: BrowserTab) -> List<Text> {
 test "her telling is at the top from her first line on, and has what she took once she says it" {
   tab = open_at(:her_greeting, fortnight(:guilty, []))
   expect latest_telling(tab)[0] == "Night 13, the second Saturday"
-  for label in ["Sit in the listening place", "And then?"] { press(tab, label) }
+  hear_her_story(tab, as_far_as: :place)
   expect latest_telling(tab) == [
     "Night 14, the second Sunday",
     "Nell: Once upon a time it was me. And my bed went out the window, and Fox did the steering.",
@@ -54,11 +57,11 @@ test "her telling is at the top from her first line on, and has what she took on
     "Nell: And we went over where they grow the umbrellas. Fields and fields of them.",
     "Her own idea, from the first Wednesday",
   ]
-  for _ in 0..4 { press(tab, "And then?") }
+  hear_her_story(tab)
   story = latest_telling(tab)
   expect story.size == 1 + 6 * 2
 
-  for label in ["Say nothing, and wait", "Tuck her in"] { press(tab, label) }
+  go_on_to_morning(tab)
   for _ in 0..2 {
     expect latest_telling(tab)
       == story + [
@@ -88,8 +91,8 @@ test "at each step of her night, the notebook gains just what's been on the page
   earlier = whole_notebook(tab)
   expect not earlier.has(opening[1])
   var heard: List<Text> = ["Night 14, the second Sunday"]
-  for _ in Part.all {
-    press(tab, css("footer button"))
+  for part in Part.all {
+    hear_her_story(tab, as_far_as: part)
     shown = tab.texts(css(".words > *"))
     heard += shown[shown.size - 2..]
     expect whole_notebook(tab) == heard + earlier
@@ -157,7 +160,7 @@ test "a game that's already saved opens where it was, with the words that were s
   first_night = `{"tell":"fox"},{"tell":"sea"},{"tell":"dragon"},{"tell":"wicked"},{"tell":"hide"},{"tell":"dream"}`
   later_nights = `,"go_on","go_on","tell_the_rest"`.repeat(5)
   moves = `[` + first_night + later_nights + `,"go_on","go_on",{"tell":"fox"}]`
-  tab.store(:local, "bookmark", `{"save":{"trouble":"guilty","moves":` + moves + `}}`)
+  store_text(tab, `{"save":{"trouble":"guilty","moves":` + moves + `}}`)
   tab.reload()
   expect tab.texts(css("h2")) == ["Sunday night 7 of 14"]
     and tab.is_visible("Where does the bed go?")
