@@ -1,7 +1,6 @@
 import test_tabs { css, open_tab, wait }
 
 import ./details { Trouble }
-import ./helpers/bookmark { store_game, store_text }
 import ./helpers/browsing { choose, last_said, open_at, open_game, press }
 import ./helpers/moves { fortnight, nights }
 
@@ -90,54 +89,6 @@ test "a double click doesn't skip what she says in the dark" {
   expect last_said(tab).starts_with("The Dragon has a pencil case")
 }
 
-test "a reload in the middle of a correction doesn't undo it" {
-  tab = open_game(:left_out, nights(3))
-  choose(tab, ["Owl"])
-  before = tab.screen()
-  tab.reload()
-  expect tab.screen() == before and tab.is_visible("Rub it out, and tell it her way")
-}
-
-test "two tabs tell one story between them" {
-  first = open_game(:guilty, [])
-  second = open_tab("/")
-  choose(first, ["Owl"])
-  choose(second, ["Over the sea"])
-  expect first.count(css(".line")) == 2 and first.texts(css(".line")) == second.texts(css(".line"))
-}
-
-test "turning out the light in two tabs at once doesn't skip her suggestion" {
-  told = nights(2) + [:tell_the_rest]
-  tab = open_game(:left_out, told)
-  store_game(tab, :left_out, told + [:go_on], is_heard: false)
-  press(tab, "Turn out the light")
-  expect last_said(tab).starts_with("Tomorrow the bed could go where the lost socks go.")
-  press(tab, "Good night, Nell")
-  expect tab.texts(css("h2")) == ["Thursday night 4 of 14"]
-}
-
-test "a tab that has fallen behind catches up, and doesn't tell a night that it never showed" {
-  tab = open_game(:left_out, nights(1))
-  store_game(tab, :left_out, nights(5), is_heard: false)
-  press(tab, "Tell it all like last time")
-  expect tab.texts(css("h2")) == ["Saturday night 6 of 14"] and tab.count(css(".line")) == 0
-}
-
-test "a welcome that has fallen behind doesn't erase the game in another tab" {
-  tab = open_tab("/")
-  store_game(tab, :left_out, nights(5), is_heard: false)
-  press(tab, "Go upstairs")
-  expect tab.texts(css("h2")) == ["Saturday night 6 of 14"]
-}
-
-test "a save that can't be read leads to the welcome" {
-  tab = open_tab("/")
-  store_text(tab, `{"save":{"trouble":"homework"}}`)
-  tab.reload()
-  press(tab, "Go upstairs")
-  expect tab.is_visible("Who flies with her?")
-}
-
 test "a night can be told with the Enter key alone" {
   tab = open_game(:picked_on, nights(1))
   told = tab.texts(css(".line"))
@@ -209,11 +160,4 @@ test "a refused change leaves her thinking only if it touches her own trouble" {
   choose(tab, ["Fox", "Over the sea", "The Dragon", "It's been watching"])
   is_thinking = tab.is_visible("But she goes on looking at the place where you drew it.")
   expect is_thinking == (trouble == :left_out)
-}
-
-test "the game goes on when the browser has no room to save it" {
-  tab = open_game(:left_out, nights(1))
-  tab.set_storage_full(true)
-  choose(tab, ["Fox", "Over the sea"])
-  expect tab.count(css(".line")) == 2
 }

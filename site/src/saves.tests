@@ -8,9 +8,9 @@ import ./details { Detail, Trouble }
 import ./game { Game, Move, Save }
 import ./helpers/bookmark { store_game, store_text, stored_text }
 import ./helpers/browsing {
-  ask, everybody, last_said, look_at_questions, next_night, open_at, open_game, press,
+  ask, choose, everybody, last_said, look_at_questions, next_night, open_at, open_game, press,
 }
-import ./helpers/moves { until_dark }
+import ./helpers/moves { nights, until_dark }
 import ./retelling
 import ./script/nell
 import ./tale { Tale }
@@ -146,7 +146,32 @@ test "an old save at lights out has its past, with nobody known and every guess 
   expect tab.count(css(".whos-who li")) == 12 and tab.count(css(".known, .whos-who s")) == 0
 }
 
-test "a finished old save has the same count, with the new morning" with test_tabs {
+test "a game that's already saved opens where it was, with the words that were said in it"
+    with test_tabs {
+  tab = open_game(:guilty, [])
+  first_night = `{"tell":"fox"},{"tell":"sea"},{"tell":"dragon"},{"tell":"wicked"},{"tell":"hide"},{"tell":"dream"}`
+  later_nights = `,"go_on","go_on","tell_the_rest"`.repeat(5)
+  moves = `[` + first_night + later_nights + `,"go_on","go_on",{"tell":"fox"}]`
+  store_text(tab, `{"save":{"trouble":"guilty","moves":` + moves + `}}`)
+  tab.reload()
+  expect tab.texts(css("h2")) == ["Sunday night 7 of 14"]
+    and tab.is_visible("Where does the bed go?")
+  tab.click("Notebook")
+  expect tab.texts(css(".notebook .nell"))[1]
+    == "Nell: What if the Dragon has lost something, and it's only looking?"
+  tab.click("Tellings")
+  story: List<Text> = [
+    "One night Nell's bed floated out of the window, with Fox at the end of it, doing the steering.",
+    "They flew over the sea, so low that a whale blew spray on the sheets.",
+    "Then out from behind the moon came the Dragon, with smoke in its teeth.",
+    "The Dragon was wicked, right down to the bottom, and nothing could be done about it.",
+    "So Nell hid under the quilt, and kept very quiet until the Dragon had gone by.",
+    "Then Nell woke up, and it was all a dream, so none of it counted. The end.",
+  ]
+  expect tab.texts(css(".notebook .line")) == List.filled(6, story).flat_map(it => it)
+}
+
+test "a finished old save opens at the school gate, with the same count" with test_tabs {
   tab = open_at(:morning, old_save(:guilty))
   expect tab.has_text(css(".needs"), "held 3 of") and tab.is_visible("She tells it her own way")
   expect tab.texts(css(".needed dd")) == List.filled(3, Text("Her story had it."))
@@ -166,4 +191,12 @@ test "questions are saved as moves, and her answers are the same after a reload"
   before = tab.screen()
   tab.reload()
   expect tab.screen() == before
+}
+
+test "a reload in the middle of a correction doesn't undo it" with test_tabs {
+  tab = open_game(:left_out, nights(3))
+  choose(tab, ["Owl"])
+  before = tab.screen()
+  tab.reload()
+  expect tab.screen() == before and tab.is_visible("Rub it out, and tell it her way")
 }

@@ -3,7 +3,7 @@ import random
 import test_tabs { BrowserTab, css, open_tab, role, wait }
 
 import ./helpers/bookmark { store_game, stored_text }
-import ./helpers/browsing { give_name, is_in_view, next_night, open_game, press }
+import ./helpers/browsing { choose, give_name, is_in_view, next_night, open_game, press }
 import ./helpers/moves { nights }
 
 with test_tabs
@@ -110,4 +110,11 @@ test "the notice covers nothing and nothing covers it, on any screen or over any
       expect box.y >= strip.height - 0.5 and box.y + box.height <= F64(height) + 0.5
     }
   }
+}
+
+test "the game goes on when the browser has no room to save it" {
+  tab = open_game(:left_out, nights(1))
+  tab.set_storage_full(true)
+  choose(tab, ["Fox", "Over the sea"])
+  expect tab.count(css(".line")) == 2
 }

@@ -17,6 +17,10 @@ pub fn nights(count: Int, story: List<Detail> = opening) -> List<Move> {
   until_dark(count, story: story) + [:go_on]
 }
 
+// Lights out on night 4, when a child who's being picked on has stopped both Bear and the Giant.
+pub const to_the_wall =
+  nights(3) + [Move.tell(:bear), :go_on, :tell(:sea), :tell(:giant), :go_on, :tell_the_rest, :go_on]
+
 // All thirteen nights, told like last time apart from a change on the given nights.
 // She has to accept each of `changes`, and to stop each of `stopped`.
 pub fn fortnight(

@@ -1,4 +1,4 @@
-import test_tabs { BrowserTab, css, wait }
+import test_tabs { BrowserTab, css }
 
 import ../details { Detail, Part, Trouble }
 import ../helpers/browsing {
@@ -69,38 +69,6 @@ test "the morning shows what came of it, and who was who" {
   ]
   expect tab.count(css("figure:first-child [data-detail=hide]")) == 1
   expect tab.count(css("figure:last-child [data-detail=say_stop]")) == 1
-}
-
-test "beginning again clears the wall and brings the next trouble" {
-  tab = open_at(:morning, fortnight(:left_out, []))
-  expect tab.texts(css(".outcome")) == ["Somewhere safe to land"]
-  press(tab, "Begin again, with a different trouble")
-  press(tab, "Forget these nights")
-  expect tab.texts(css("h2")) == ["Monday night 1 of 14"] and on_the_wall(tab, "fresh").is_empty()
-  expect tab.has_text(css(".today"), "yellow hat")
-}
-
-test "a double click on the last night doesn't wipe the ending unread" {
-  tab = open_at(:what_she_took, fortnight(:left_out, []))
-  tab.click("Tuck her in")
-  tab.click("Begin again, with a different trouble")
-  expect tab.count(css(".outcome")) == 1 and tab.count(css("dialog")) == 0
-}
-
-test "tapping on where you tucked her in leaves the game at the school gate" {
-  tab = open_at(:what_she_took, fortnight(:guilty, []))
-  tab.resize(360, 640)
-  tab.hover("Tuck her in")
-  for _ in 0..6 {
-    tab.pointer_down()
-    tab.pointer_up()
-    wait(600ms)
-  }
-
-  for _ in 0..2 {
-    expect tab.texts(css(".bedside > header > div > h2")) == ["Monday at the school gate"]
-    tab.reload()
-  }
 }
 
 // She has suggested holding hands, so her story has the companion's name in its rescue.

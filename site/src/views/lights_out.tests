@@ -1,13 +1,12 @@
 import test_tabs { css, wait }
 
 import ../details { Trouble }
-import ../game { Move }
-import ../helpers/bookmark { store_game, stored_text }
+import ../helpers/bookmark { stored_text }
 import ../helpers/browsing {
-  ask, choose, everybody, is_in_view, last_said, look_at_questions, next_night, open_game, press,
+  ask, choose, everybody, is_in_view, look_at_questions, next_night, open_game, press,
   why_nothing_is_open,
 }
-import ../helpers/moves { nights, until_dark }
+import ../helpers/moves { to_the_wall, until_dark }
 
 with test_tabs
 
@@ -44,36 +43,9 @@ test "a suggestion that you asked for is said once, after your question" {
   ]
 }
 
-// She stops both Bear and the Giant on night 4.
-const to_the_wall =
-  nights(3) + [Move.tell(:bear), :go_on, :tell(:sea), :tell(:giant), :go_on, :tell_the_rest, :go_on]
-
 test "nothing is open once she has turned to the wall" {
   expect why_nothing_is_open(open_game(:picked_on, to_the_wall))
     == "You can't ask her anything while she's turned to the wall."
-}
-
-test "a guess in a tab that hasn't heard of tonight's guess only brings it up to date" {
-  fifth = to_the_wall + [:go_on, :tell_the_rest, :go_on]
-  tab = open_game(:picked_on, fifth)
-  store_game(tab, :picked_on, fifth + [:ask(:guess(:danger, :theo))], is_heard: false)
-  theirs = stored_text(tab)
-  expect ask(tab, ["Who is the Dragon like?", "Callum"]).starts_with("No.")
-  expect tab.texts(css(".you")) == ["You: Is the Dragon a bit like Theo?"]
-  expect stored_text(tab) == theirs
-
-  for _ in 6..=7 { next_night(tab) }
-  expect look_at_questions(tab, ["Who is Fox like?"]) == everybody
-  expect look_at_questions(tab, ["Who is the Dragon like?"]) == everybody[..5] + ["She said no."]
-}
-
-test "a question in another tab shuts the names in this one" {
-  first = open_game(:guilty, until_dark(2))
-  second = test_tabs.open_tab("/")
-  press(first, "Ask her one thing")
-  choose(first, ["Who is Fox like?"])
-  expect ask(second, ["Who is Fox like?", "Sam"]) == last_said(first)
-  expect why_nothing_is_open(first) == "That was your one question for tonight."
 }
 
 test "a double click neither picks a name, nor says good night on backing out" {

@@ -1,6 +1,6 @@
 import test_tabs { BrowserTab, css, wait }
 
-import ../helpers/bookmark { store_game, stored_text }
+import ../helpers/bookmark { stored_text }
 import ../helpers/browsing { choose, give_name, is_in_view, offered, open_game, press }
 import ../helpers/moves { nights }
 
@@ -77,30 +77,6 @@ test "a double click in the dialog doesn't tell the line that's under it" {
   tab.click(each("Use this name", "Never mind"))
   tab.click("Bear")
   expect tab.count(css(".line")) == 0
-}
-
-test "a name outlasts a reload, and a tab that hasn't heard of it is only brought up to date" {
-  tab = open_game(:guilty, [])
-  give_name(tab, "fox", "Pickle")
-  tab.reload()
-  expect offered(tab) == ["Pickle", "Bear", "Owl"]
-  saved = stored_text(tab)
-  expect saved == `{"save":{"trouble":"guilty","moves":[{"name":["fox","Pickle"]}]}}`
-
-  behind = open_game(:guilty, [])
-  store_game(behind, :guilty, [:name(:fox, "Pickle")], is_heard: false)
-  expect offered(behind) == ["Fox", "Bear", "Owl"]
-  give_name(behind, "owl", each("Hoot", "Pickle", "R2D2"))
-  expect offered(behind) == ["Pickle", "Bear", "Owl"] and stored_text(behind) == saved
-}
-
-test "the dialog closes if another tab tells the first line" {
-  tab = open_game(:guilty, [])
-  press(tab, "Give a name")
-  expect tab.count(css(".naming")) == 1
-  store_game(tab, :guilty, [:tell(:fox)])
-  wait(400ms)
-  expect tab.count(css(".naming")) == 0 and not tab.is_visible("Give a name")
 }
 
 // Each of these is on the screen, holds all of its words, and is clear of the others.

@@ -1,8 +1,7 @@
-import test_tabs { BrowserTab, css, open_tab }
+import test_tabs { BrowserTab, css }
 
 import ../details { Part, Trouble }
 import ../game { Move, Save }
-import ../helpers/bookmark { store_text }
 import ../helpers/browsing {
   ask, choose, go_on_to_morning, hear_her_story, is_in_view, next_night, open_at, open_game, press,
 }
@@ -124,59 +123,6 @@ test "on the first night there are no tellings yet" {
   tab.click("Notebook")
   tab.click("Tellings")
   expect tab.is_visible("Each story will be written down here once the light is out.")
-}
-
-test "starting over asks first" {
-  tab = open_game(:guilty, nights(2))
-  tab.click("Notebook")
-  tab.click("How it works")
-  tab.click("Start over")
-  tab.click("Cancel")
-  expect tab.texts(css(".bedside > header > div > h2")) == ["Wednesday night 3 of 14"]
-  tab.click("Start over")
-  tab.click("Forget these nights")
-  expect tab.texts(css("h2")) == ["Monday night 1 of 14"]
-    and tab.has_text(css(".today"), "told her shoes")
-}
-
-test "a question about starting over that's left open can't erase a game begun in another tab" {
-  first = open_game(:guilty, nights(2))
-  second = open_tab("/")
-  for tab in [first, second] {
-    tab.click("Notebook")
-    tab.click("How it works")
-    tab.click("Start over")
-  }
-
-  press(second, "Forget these nights")
-  choose(second, ["Owl", "Over the sea"])
-  press(first, "Forget these nights")
-  expect second.count(css(".line")) == 2 and first.texts(css(".line")) == second.texts(css(".line"))
-}
-
-// A save holds only moves, so rewording a line or a suggestion would rewrite a player's past.
-test "a game that's already saved opens where it was, with the words that were said in it" {
-  tab = open_game(:guilty, [])
-  first_night = `{"tell":"fox"},{"tell":"sea"},{"tell":"dragon"},{"tell":"wicked"},{"tell":"hide"},{"tell":"dream"}`
-  later_nights = `,"go_on","go_on","tell_the_rest"`.repeat(5)
-  moves = `[` + first_night + later_nights + `,"go_on","go_on",{"tell":"fox"}]`
-  store_text(tab, `{"save":{"trouble":"guilty","moves":` + moves + `}}`)
-  tab.reload()
-  expect tab.texts(css("h2")) == ["Sunday night 7 of 14"]
-    and tab.is_visible("Where does the bed go?")
-  tab.click("Notebook")
-  expect tab.texts(css(".notebook .nell"))[1]
-    == "Nell: What if the Dragon has lost something, and it's only looking?"
-  tab.click("Tellings")
-  story: List<Text> = [
-    "One night Nell's bed floated out of the window, with Fox at the end of it, doing the steering.",
-    "They flew over the sea, so low that a whale blew spray on the sheets.",
-    "Then out from behind the moon came the Dragon, with smoke in its teeth.",
-    "The Dragon was wicked, right down to the bottom, and nothing could be done about it.",
-    "So Nell hid under the quilt, and kept very quiet until the Dragon had gone by.",
-    "Then Nell woke up, and it was all a dream, so none of it counted. The end.",
-  ]
-  expect tab.texts(css(".notebook .line")) == List.filled(6, story).flat_map(it => it)
 }
 
 test "the clues have each question and answer once, under its night" {

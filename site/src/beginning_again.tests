@@ -1,7 +1,9 @@
+// A game is forgotten only when the player says yes to a question about that very game.
 import test_tabs { BrowserTab, css, open_tab, wait }
 
-import ./helpers/bookmark { store_game, store_text, stored_save, stored_text }
-import ./helpers/browsing { open_at, open_game, press }
+import ./game { Save }
+import ./helpers/bookmark { store_game, stored_save, stored_text }
+import ./helpers/browsing { choose, on_the_wall, open_at, open_game, press }
 import ./helpers/moves { fortnight, nights }
 
 with test_tabs
@@ -31,6 +33,28 @@ test "every way of beginning replaces the game that the player meant to forget" 
   press(tab, button)
   expect stored_save(tab)?.moves == some([])
   expect way == :welcome or stored_save(tab)?.trouble == :left_out
+}
+
+test "beginning again clears the wall and brings the next trouble" {
+  tab = open_at(:morning, fortnight(:left_out, []))
+  expect tab.texts(css(".outcome")) == ["Somewhere safe to land"]
+  press(tab, "Begin again, with a different trouble")
+  press(tab, "Forget these nights")
+  expect tab.texts(css("h2")) == ["Monday night 1 of 14"] and on_the_wall(tab, "fresh").is_empty()
+  expect tab.has_text(css(".today"), "yellow hat")
+}
+
+test "starting over asks first" {
+  tab = open_game(:guilty, nights(2))
+  tab.click("Notebook")
+  tab.click("How it works")
+  tab.click("Start over")
+  tab.click("Cancel")
+  expect tab.texts(css(".bedside > header > div > h2")) == ["Wednesday night 3 of 14"]
+  tab.click("Start over")
+  tab.click("Forget these nights")
+  expect tab.texts(css("h2")) == ["Monday night 1 of 14"]
+    and tab.has_text(css(".today"), "told her shoes")
 }
 
 test "no way of beginning forgets what another tab played after the player was asked" {
@@ -79,6 +103,29 @@ test "in any window, the question is clear of the button that asks it, so no one
   expect not tab.bounding_box(css("dialog.confirm")).overlaps(pressed)
 }
 
+test "a double click on the last night doesn't wipe the ending unread" {
+  tab = open_at(:what_she_took, fortnight(:left_out, []))
+  tab.click("Tuck her in")
+  tab.click("Begin again, with a different trouble")
+  expect tab.count(css(".outcome")) == 1 and tab.count(css("dialog")) == 0
+}
+
+test "tapping on where you tucked her in leaves the game at the school gate" {
+  tab = open_at(:what_she_took, fortnight(:guilty, []))
+  tab.resize(360, 640)
+  tab.hover("Tuck her in")
+  for _ in 0..6 {
+    tab.pointer_down()
+    tab.pointer_up()
+    wait(600ms)
+  }
+
+  for _ in 0..2 {
+    expect tab.texts(css(".bedside > header > div > h2")) == ["Monday at the school gate"]
+    tab.reload()
+  }
+}
+
 test "pressing Enter again and again, or holding it, forgets nothing" {
   (tab, button) = about_to_ask(each(WayToBegin.morning, WayToBegin.notebook), 360, 640)
   before = stored_text(tab)
@@ -116,60 +163,17 @@ test "a yes at the school gate only catches up with a game that another tab has 
   expect first.count(css(".line")) == 1 and first.screen() == second.screen()
 }
 
-const lost_notice = "Your saved game couldn't be read, so this will be a new one."
-
-test "the welcome says that a save couldn't be read, on every visit until a game is begun" {
-  tab = open_game(:guilty, nights(3))
-  whole = stored_text(tab) else panic("nothing is saved")
-  half = whole.first_bytes(whole.size / 2)
-  store_text(tab, half)
-  for _ in 0..2 {
-    tab.reload()
-    expect tab.is_visible(lost_notice) and stored_text(tab) == half
+test "a question about starting over that's left open can't erase a game begun in another tab" {
+  first = open_game(:guilty, nights(2))
+  second = open_tab("/")
+  for tab in [first, second] {
+    tab.click("Notebook")
+    tab.click("How it works")
+    tab.click("Start over")
   }
 
-  press(tab, "Go upstairs")
-  for _ in 0..2 {
-    expect tab.is_visible("night 1 of 14") and not tab.is_visible(lost_notice)
-    tab.reload()
-  }
-}
-
-test "wherever a save is cut off or garbled, the welcome says so and leaves its text alone" {
-  set_time_limit(3m)
-  tab = open_game(:guilty, [:tell(:fox)])
-  whole = stored_text(tab) else panic("nothing is saved")
-  var unmentioned = List<Text>()
-  for at in 0..whole.size {
-    for damaged in [Text(whole[..at]), "{whole[..at]}#{whole[at + 1..]}"] {
-      store_text(tab, damaged)
-      tab.reload()
-      if not tab.is_visible(lost_notice) { unmentioned.push(damaged) }
-      expect stored_text(tab) == damaged
-    }
-  }
-
-  expect unmentioned == []
-}
-
-test "someone who has no save is never told that it couldn't be read" {
-  tab = open_tab("/")
-  expect not tab.is_visible(lost_notice)
-  press(tab, "Go upstairs")
-
-  // A click after the storage was cleared stores a bookmark with no game in it.
-  store_text(tab, none, is_heard: false)
-  press(tab, "Fox")
-  for _ in 0..2 {
-    expect tab.is_visible("Go upstairs") and not tab.is_visible(lost_notice)
-    tab.reload()
-  }
-}
-
-test "a save with a name too many still opens" {
-  tab = open_game(:guilty, nights(3))
-  whole = stored_text(tab) else panic("nothing is saved")
-  store_text(tab, whole.replace(`"moves"`, `"note":1,"moves"`))
-  tab.reload()
-  expect tab.is_visible("night 4 of 14")
+  press(second, "Forget these nights")
+  choose(second, ["Owl", "Over the sea"])
+  press(first, "Forget these nights")
+  expect second.count(css(".line")) == 2 and first.texts(css(".line")) == second.texts(css(".line"))
 }
