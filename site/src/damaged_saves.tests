@@ -9,27 +9,20 @@ with test_tabs
 
 const lost_notice = "Your saved game couldn't be read, so this will be a new one."
 
-test "a save that can't be read leads to the welcome" {
-  tab = open_tab("/")
-  store_text(tab, `{"save":{"trouble":"homework"}}`)
-  tab.reload()
-  press(tab, "Go upstairs")
-  expect tab.is_visible("Who flies with her?")
-}
-
 test "the welcome says that a save couldn't be read, on every visit until a game is begun" {
   tab = open_game(:guilty, nights(3))
   whole = stored_text(tab) else panic("nothing is saved")
-  half = whole.first_bytes(whole.size / 2)
-  store_text(tab, half)
+  damaged = each(Text(whole.first_bytes(whole.size / 2)), Text(`{"save":{"trouble":"homework"}}`))
+  store_text(tab, damaged)
   for _ in 0..2 {
     tab.reload()
-    expect tab.is_visible(lost_notice) and stored_text(tab) == half
+    expect tab.is_visible(lost_notice) and stored_text(tab) == damaged
   }
 
   press(tab, "Go upstairs")
   for _ in 0..2 {
-    expect tab.is_visible("night 1 of 14") and not tab.is_visible(lost_notice)
+    expect tab.is_visible("night 1 of 14") and tab.is_visible("Who flies with her?")
+    expect not tab.is_visible(lost_notice)
     tab.reload()
   }
 }

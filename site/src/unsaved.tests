@@ -14,7 +14,9 @@ test "full storage is said in sight, clear of the button, until the game is save
   tab = open_game(:guilty, nights(2))
   tab.resize(360, 640)
   tab.set_storage_full(true)
-  press(tab, "Tell it all like last time")
+  choose(tab, ["Fox", "Over the sea"])
+  expect tab.count(css(".line")) == 2
+  press(tab, "Tell the rest like last time")
   expect tab.is_visible(notice) and is_in_view(tab, ".unsaved") and is_in_view(tab, ".primary")
   expect not tab.bounding_box(css(".unsaved")).overlaps(tab.bounding_box(css(".primary")))
   press(tab, "Turn out the light")
@@ -110,11 +112,4 @@ test "the notice covers nothing and nothing covers it, on any screen or over any
       expect box.y >= strip.height - 0.5 and box.y + box.height <= F64(height) + 0.5
     }
   }
-}
-
-test "the game goes on when the browser has no room to save it" {
-  tab = open_game(:left_out, nights(1))
-  tab.set_storage_full(true)
-  choose(tab, ["Fox", "Over the sea"])
-  expect tab.count(css(".line")) == 2
 }
