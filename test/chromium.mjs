@@ -1,5 +1,5 @@
-// Opens the built site in Chromium, for what a page test can't set: the size of the browser's text,
-// and storage that's blocked.
+// Opens the built site in Chromium, for what a page test can't set or see: the size of the browser's
+// text, storage that's blocked, and colours.
 import { spawn } from "node:child_process";
 import { mkdtempSync, readFileSync, rmSync } from "node:fs";
 import { createServer } from "node:http";
@@ -88,4 +88,13 @@ export async function press(label) {
   const labelOf = it => it.ariaLabel ?? (it.querySelector(".label") ?? it).textContent;
   [...document.querySelectorAll("button")].findLast(it => labelOf(it) === label).click();
   await new Promise(done => setTimeout(done, 400));
+}
+
+// This runs in the page too. It saves a game as another tab would, and returns what then shows.
+export async function show(trouble, moves) {
+  const newValue = JSON.stringify({ save: { trouble, moves } });
+  localStorage.setItem("bookmark", newValue);
+  dispatchEvent(new StorageEvent("storage", { key: "bookmark", newValue, storageArea: localStorage }));
+  await new Promise(requestAnimationFrame);
+  return document.querySelector(".bedside").textContent;
 }

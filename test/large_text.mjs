@@ -4,19 +4,11 @@
 import assert from "node:assert/strict";
 import { readFileSync } from "node:fs";
 
-import { press, withPhone } from "./chromium.mjs";
+import { press, show, withPhone } from "./chromium.mjs";
 
 const longName = "WWWWWWWWWWWW";
 
-// These two run in the page. This one saves a game as another tab would.
-async function show(trouble, moves) {
-  const newValue = JSON.stringify({ save: { trouble, moves } });
-  localStorage.setItem("bookmark", newValue);
-  dispatchEvent(new StorageEvent("storage", { key: "bookmark", newValue, storageArea: localStorage }));
-  await new Promise(requestAnimationFrame);
-  return document.querySelector(".bedside").textContent;
-}
-
+// This runs in the page.
 function findFaults(width, name) {
   const faults = [];
   const front = [...document.querySelectorAll("dialog")].at(-1) ?? document.body;

@@ -1,7 +1,7 @@
 import test_tabs { css, open_tab, wait }
 
 import ./details { Trouble }
-import ./helpers/browsing { choose, last_said, open_at, open_game, press }
+import ./helpers/browsing { choose, how_she_looks, last_said, open_at, open_game, press }
 import ./helpers/moves { fortnight, nights }
 
 with test_tabs
@@ -102,15 +102,14 @@ test "a night can be told with the Enter key alone" {
 
 test "Nell's face follows the day, a correction and the lamp" {
   tab = open_game(:left_out, nights(3))
-  expect tab.attribute(css(".furniture"), "aria-label")
-    == "Nell has the quilt pulled up to her nose."
+  expect how_she_looks(tab) == "Nell has the quilt pulled up to her nose."
   choose(tab, ["Owl"])
-  expect tab.attribute(css(".furniture"), "aria-label") == "Nell has sat up, frowning."
+  expect how_she_looks(tab) == "Nell has sat up, frowning."
   press(tab, "Rub it out, and tell it her way")
   press(tab, "Tell the rest like last time")
   expect tab.count(css(".unlit")) == 0
   press(tab, "Turn out the light")
-  expect tab.attribute(css(".furniture"), "aria-label") == "Nell's eyes are closed."
+  expect how_she_looks(tab) == "Nell's eyes are closed."
   expect tab.count(css(".unlit")) == 1
 }
 

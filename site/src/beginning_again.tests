@@ -57,6 +57,15 @@ test "starting over asks first" {
     and tab.has_text(css(".today"), "told her shoes")
 }
 
+test "after being picked on, the next trouble is the snow globe" {
+  tab = open_game(:picked_on, nights(2))
+  for label in ["Notebook", "How it works", "Start over", "Forget these nights"] {
+    press(tab, label)
+  }
+
+  expect stored_save(tab) == Save { trouble: :guilty } and tab.has_text(css(".today"), "glitter")
+}
+
 test "no way of beginning forgets what another tab played after the player was asked" {
   way = each(WayToBegin.all)
   theirs = each(

@@ -1,7 +1,7 @@
 // What becomes of a save that isn't as the page wrote it.
-import test_tabs { open_tab }
+import test_tabs { open_tab, role }
 
-import ./helpers/bookmark { store_text, stored_text }
+import ./helpers/bookmark { store_text, stored_text, unread_text }
 import ./helpers/browsing { open_game, press }
 import ./helpers/moves { nights }
 
@@ -64,4 +64,19 @@ test "a save with a name too many still opens" {
   store_text(tab, whole.replace(`"moves"`, `"note":1,"moves"`))
   tab.reload()
   expect tab.is_visible("night 4 of 14")
+}
+
+test "a save that can't be read is put aside, word for word, only when a game is begun" {
+  tab = open_tab("/")
+  store_text(tab, `{"save":{"trou`)
+  tab.reload()
+  expect unread_text(tab) is none
+  press(tab, "Go upstairs")
+  expect unread_text(tab) == `{"save":{"trou`
+}
+
+test "a save without its first move opens at the very start, with no notice" {
+  tab = open_game(:guilty, nights(3)[1..])
+  expect tab.is_visible("night 1 of 14") and tab.is_visible("Who flies with her?")
+  expect tab.count(role(:alert)) == 0
 }

@@ -2,7 +2,7 @@
 import random
 import test_tabs { BrowserTab, css, open_tab, role, wait }
 
-import ./helpers/bookmark { store_game, stored_text }
+import ./helpers/bookmark { store_game, store_text, stored_text }
 import ./helpers/browsing { choose, give_name, is_in_view, next_night, open_game, press }
 import ./helpers/moves { nights }
 
@@ -40,6 +40,18 @@ test "an unsaved game and another tab's saved one are both kept" {
   expect tab.is_visible("night 3 of 14") and tab.is_visible(notice)
   tab.reload()
   expect tab.is_visible("night 6 of 14") and not tab.is_visible(notice)
+}
+
+test "an unsaved game stays unsaved once the save has been cleared, until it's reloaded" {
+  tab = open_game(:guilty, nights(2))
+  tab.set_storage_full(true)
+  press(tab, "Tell it all like last time")
+  tab.set_storage_full(false)
+  store_text(tab, none)
+  press(tab, "Turn out the light")
+  expect tab.is_visible("night 3 of 14") and tab.is_visible(notice) and stored_text(tab) is none
+  tab.reload()
+  expect tab.is_visible("Go upstairs") and tab.count(role(:alert)) == 0
 }
 
 type Step = play_on | refused_name | start_over | fill | make_room | reload | play_elsewhere

@@ -35,6 +35,9 @@ pub fn last_said(tab: BrowserTab) -> Text {
   said.strip_prefix("Nell: ") else panic("a screen reader isn't told who's speaking")
 }
 
+// What a screen reader is told of the picture of Nell.
+pub fn how_she_looks(tab: BrowserTab) -> Text? { tab.attribute(css(".furniture"), "aria-label") }
+
 // The names of the details that are on the bedroom wall with this finish, in the story's order.
 pub fn on_the_wall(tab: BrowserTab, finish: Str) -> List<Text> {
   names = Detail.all.map(it => Text(it.name))

@@ -2,8 +2,8 @@ import test_tabs { BrowserTab, css }
 
 import ../details { Detail, Part, Trouble }
 import ../helpers/browsing {
-  ask, choose, go_on_to_morning, hear_her_story, last_said, next_night, on_the_wall, open_at,
-  open_game, press,
+  ask, choose, go_on_to_morning, hear_her_story, how_she_looks, last_said, next_night, on_the_wall,
+  open_at, open_game, press,
 }
 import ../helpers/moves { fortnight, until_dark }
 
@@ -240,4 +240,27 @@ test "what she took from peeking out has nothing from owning up" {
   expect tab.texts(css(".taken-from"))[1] == "She peeks out"
   expect tab.texts(css(".nell"))[2]
     == "Nell: I could look at Mr Bell when he does the register. I've been looking at his shoes."
+}
+
+test "a screen reader is told how she looks as she tells it, as she talks, and in the morning" {
+  tab = open_at(:her_line(:ending), fortnight(:guilty, [(2, :searching), (3, :wicked)]))
+  expect how_she_looks(tab) == "Nell is sitting up, with a chalk in her hand."
+  press(tab, "Say nothing, and wait")
+  expect how_she_looks(tab) == "Nell is in bed, looking up at the wall."
+  press(tab, "Tuck her in")
+  expect how_she_looks(tab) == "Nell's bed is empty."
+}
+
+test "the headings over what she took are a level lower in the notebook than on the page" {
+  tab = open_at(:what_she_took, fortnight(:guilty, [(2, :searching), (3, :wicked)]))
+  headings: List<Text> = ["It's lost something", "She peeks out", "It was all a dream"]
+  expect tab.texts(css(".words h3")) == headings and tab.count(css(".words h4")) == 0
+  for label in ["Notebook", "Tellings"] { tab.click(label) }
+  expect tab.texts(css(".notebook h4")) == headings
+  expect tab.texts(css(".notebook article:first-of-type h3")) == ["Night 14, the second Sunday"]
+}
+
+test "one thing that she needed opens the window a crack" {
+  tab = open_at(:morning, fortnight(:guilty, [(2, :peek), (7, :own_up)]))
+  expect tab.texts(css(".outcome")) == ["A window open a crack"]
 }

@@ -48,6 +48,18 @@ test "a name can be changed, and another animal can't have it" {
   expect try_name(tab, "Hoot") == "" and offered(tab) == ["Pickle", "Bear", "Hoot"]
 }
 
+test "Turkish case and a look-alike get past the rules, and a no-break space doesn't" {
+  tab = open_game(:guilty, [])
+  for (animal, typed) in [("fox", "Işık"), ("bear", "IŞIK"), ("owl", "Mr-Bell")] {
+    give_name(tab, animal, typed)
+  }
+
+  expect offered(tab) == ["Işık", "IŞIK", "Mr-Bell"]
+  press(tab, "Give a name")
+  expect try_name(tab, "Big\u{a0}Ted")
+    == "A name can only have letters, spaces, hyphens and apostrophes."
+}
+
 test "backing out changes nothing, and forgets what was typed" {
   tab = open_game(:guilty, [])
   before = (tab.screen(), stored_text(tab))
