@@ -1,5 +1,5 @@
 // The story that Nell tells on the last night.
-import ./beats { Idea, Line, attachment, hearts_ignore_words }
+import ./beats { Idea, attachment, hearts_ignore_words }
 import ./calendar { Night, her_night }
 import ./cast { Cast }
 import ./details { Detail, Part, Trouble, part_count }
@@ -13,17 +13,6 @@ pub type Source = your_telling | her_idea | asked_back
 // One detail of her story, and where and when she got it.
 pub data Piece { detail: Detail, source: Source, night: Night }
 
-spec fn has_real_source(piece: Piece, tale: Tale) -> Bool {
-  match piece.source {
-    :your_telling => any beat in tale.beats {
-      beat.line.detail == piece.detail and beat.line.night == piece.night
-    }
-    :her_idea | :asked_back => any idea in tale.ideas {
-      idea.detail == piece.detail and idea.night == piece.night
-    }
-  }
-}
-
 // No version of that part that you told has more hearts.
 spec fn is_favourite(detail: Detail, tale: Tale) -> Bool {
   tale.has_told(detail) and every beat in tale.beats {
@@ -34,42 +23,36 @@ spec fn is_favourite(detail: Detail, tale: Tale) -> Bool {
 }
 
 // It's her favourite, or else a bolder idea of hers, and she has suggested nothing bolder still.
-spec fn is_her_choice(piece: Piece, tale: Tale) -> Bool {
-  mine = piece.detail
+spec fn is_her_choice(mine: Detail, tale: Tale) -> Bool {
+  is_hers = any idea in tale.ideas { idea.detail == mine }
   (any loved: Detail {
     loved.part == mine.part
       and is_favourite(loved, tale)
-      and (mine == loved or (piece.source != :your_telling and mine.boldness > loved.boldness))
+      and (mine == loved or (is_hers and mine.boldness > loved.boldness))
   })
     and every idea in tale.ideas {
       if idea.detail.part == mine.part { idea.detail.boldness <= mine.boldness }
     }
 }
 
-spec fn is_first_telling(detail: Detail, night: Night, tale: Tale) -> Bool {
-  every beat in tale.beats {
-    if beat.line.detail == detail { night <= beat.line.night }
-  }
-}
-
-// Whoever is credited with a detail brought it up before the other did. On any one night, your
-// story comes before her suggestion.
-spec fn is_fairly_credited(piece: Piece, tale: Tale) -> Bool {
+// The whole rule for a credit. If she ever suggested the detail, it has the night of her
+// suggestion, and she asked for it back just if you had told it by then. If she never did, it has
+// the night on which you first told it.
+spec fn is_rightly_credited(piece: Piece, tale: Tale) -> Bool {
+  // On any one night, your story comes before her suggestion.
   had_told = any beat in tale.beats {
     beat.line.detail == piece.detail and beat.line.night <= piece.night
   }
 
-  had_suggested = any idea in tale.ideas {
-    idea.detail == piece.detail and idea.night < piece.night
-  }
-
-  not had_suggested and (piece.source == :her_idea) != had_told
-}
-
-// If she ever suggested it, the credit says so and names that night, whatever you told after it.
-spec fn gives_her_her_due(piece: Piece, tale: Tale) -> Bool {
-  every idea in tale.ideas {
-    if idea.detail == piece.detail { piece.source != :your_telling and piece.night == idea.night }
+  if any idea in tale.ideas { idea.detail == piece.detail } {
+    piece.source == (if had_told { Source.asked_back } else { :her_idea })
+      and every idea in tale.ideas {
+        if idea.detail == piece.detail { idea.night == piece.night }
+      }
+  } else {
+    piece.source == :your_telling and had_told and every beat in tale.beats {
+      if beat.line.detail == piece.detail { beat.line.night >= piece.night }
+    }
   }
 }
 
@@ -78,17 +61,32 @@ pub fn her_story(tale: Tale) -> List<Piece> {
 
   // It's a whole story, and all of it comes from your tellings or from what she has suggested.
   claim result.size == part_count
-  claim every i, piece in result { Int(piece.detail.part) == i and has_real_source(piece, tale) }
-  claim every piece in result { is_her_choice(piece, tale) }
-  claim every piece in result { is_fairly_credited(piece, tale) }
-  claim every piece in result { gives_her_her_due(piece, tale) }
-
-  // The page says "You first told this" of the night.
-  claim every piece in result {
-    if piece.source == :your_telling { is_first_telling(piece.detail, piece.night, tale) }
+  claim every i, piece in result {
+    Int(piece.detail.part) == i
+      and (tale.has_told(piece.detail) or tale.has_suggested(piece.detail))
   }
 
-  Part.all.map(part => piece_for(tale, part))
+  claim every piece in result { is_her_choice(piece.detail, tale) }
+  claim every piece in result { is_rightly_credited(piece, tale) }
+
+  Part.all.map(part => with_credit(tale, her_version(tale, part)))
+}
+
+fn with_credit(tale: Tale, detail: Detail) -> Piece {
+  proved require tale.has_told(detail) or tale.has_suggested(detail)
+  claim result.detail == detail and is_rightly_credited(result, tale)
+
+  first_told = tale.beats.first_where(beat => beat.line.detail == detail)?.line.night
+  if tale.ideas.first_where(it => it.detail == detail) is some(idea) {
+    was_yours = first_told is some(night) and night <= idea.night
+    return Piece {
+      detail,
+      source: if was_yours { :asked_back } else { :her_idea },
+      night: idea.night,
+    }
+  }
+
+  Piece { detail, source: :your_telling, night: first_told else panic("nobody brought it up") }
 }
 
 // The first of her boldest ideas for that part, if it's bolder than this detail.
@@ -116,56 +114,41 @@ spec fn wins_from(at: Int, detail: Detail, tale: Tale, end: Int) -> Bool {
 }
 
 // She tells the version that she loves best, unless she has thought of something bolder herself.
-fn piece_for(tale: Tale, part: Part) -> Piece {
+fn her_version(tale: Tale, part: Part) -> Detail {
   require tale.beats.size >= part_count
-  claim result.detail.part == part and has_real_source(result, tale) and is_her_choice(result, tale)
-  claim if result.source == :your_telling { is_first_telling(result.detail, result.night, tale) }
-  claim is_fairly_credited(result, tale) and gives_her_her_due(result, tale)
-  claim result.detail == emboldened(best_loved(tale, part).detail, tale.ideas)
+  claim result.part == part and is_her_choice(result, tale)
+  claim result == emboldened(best_loved(tale, part), tale.ideas)
 
-  line = best_loved(tale, part)
-  var piece = Piece { detail: line.detail, source: :your_telling, night: line.night }
+  var chosen = best_loved(tale, part)
   for idea in tale.ideas {
-    if idea.detail.part != part { continue }
-    is_bolder = idea.detail.boldness > piece.detail.boldness
-    if is_bolder or idea.detail == piece.detail {
-      piece = Piece { detail: idea.detail, source: source_of(idea, tale), night: idea.night }
-    }
+    if idea.detail.part == part and idea.detail.boldness > chosen.boldness { chosen = idea.detail }
   }
 
-  piece
+  chosen
 }
 
-fn source_of(idea: Idea, tale: Tale) -> Source {
-  was_yours =
-    tale.beats.any(beat => beat.line.detail == idea.detail and beat.line.night <= idea.night)
-  if was_yours { :asked_back } else { :her_idea }
-}
-
-// Returns the first telling of the detail that she's most attached to. In a tie, the detail that
-// she has heard more recently wins.
-fn best_loved(tale: Tale, part: Part) -> Line {
+// The told detail that she's most attached to. In a tie, the one that she heard more recently wins.
+fn best_loved(tale: Tale, part: Part) -> Detail {
   require tale.beats.size >= part_count
-  claim result.detail.part == part and any beat in tale.beats { beat.line == result }
-  claim is_favourite(result.detail, tale) and is_first_telling(result.detail, result.night, tale)
-  claim any at in 0..tale.beats.size { wins_from(at, result.detail, tale, tale.beats.size) }
+  claim result.part == part and is_favourite(result, tale)
+  claim any at in 0..tale.beats.size { wins_from(at, result, tale, tale.beats.size) }
 
-  var best = tale.beats[Int(part)].line
+  var best = tale.beats[Int(part)].line.detail
   for at, beat in tale.beats {
-    invariant any heard in 0..tale.beats.size { wins_from(heard, best.detail, tale, at) }
+    invariant any heard in 0..tale.beats.size { wins_from(heard, best, tale, at) }
     invariant every earlier in tale.beats[..at] {
       if earlier.line.detail.part == part {
-        attachment(tale.beats, earlier.line.detail) <= attachment(tale.beats, best.detail)
+        attachment(tale.beats, earlier.line.detail) <= attachment(tale.beats, best)
       }
     }
 
     if beat.line.detail.part != part { continue }
-    if attachment(tale.beats, beat.line.detail) >= attachment(tale.beats, best.detail) {
-      best = beat.line
+    if attachment(tale.beats, beat.line.detail) >= attachment(tale.beats, best) {
+      best = beat.line.detail
     }
   }
 
-  tale.beats.first_where(beat => beat.line.detail == best.detail)?.line else best
+  best
 }
 
 // How near a lesson in her story came to the thing that she needed from that part.
@@ -199,9 +182,7 @@ pub proof fn her_story_ignores_words(ours: Tale, theirs: Tale) {
     hearts_ignore_words(ours.beats, theirs.beats, detail)
   }
 
-  prove every part: Part {
-    piece_for(ours, part).detail == piece_for(theirs, part).detail
-  } by {
+  prove every part: Part { her_version(ours, part) == her_version(theirs, part) } by {
     favourite_ignores_words(ours, theirs, part)
   }
 }

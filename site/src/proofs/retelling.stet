@@ -6,5 +6,5 @@ proof fn favourite_ignores_words(ours: Tale, theirs: Tale, part: Part) {
     attachment(ours.beats, detail) == attachment(theirs.beats, detail)
   }
 
-  claim best_loved(ours, part).detail == best_loved(theirs, part).detail
+  claim best_loved(ours, part) == best_loved(theirs, part)
 }

@@ -14,11 +14,11 @@ pub view HerTelling(game: Game) {
 
   for i, piece in story[..game.parts_retold()] key i {
     <Nell>{her_telling.line(game.tale, piece.detail)}</Nell>
-    <p class="reasons source" class.accepted={piece.source == :her_idea}>{provenance(piece)}</p>
+    <p class="reasons source" class.accepted={piece.source == :her_idea}>{credit(piece)}</p>
   }
 }
 
-fn provenance(piece: Piece) -> Text {
+fn credit(piece: Piece) -> Text {
   match piece.source {
     :your_telling => "You first told this on {calendar.full_name(piece.night)}"
     :her_idea => "Her own idea, from {calendar.full_name(piece.night)}"
