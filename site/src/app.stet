@@ -1,6 +1,5 @@
 import widgets/dialog
 
-import ./calendar { her_night }
 import ./names { Names }
 import ./picture/mural { ChalkFilter, Mural }
 import ./picture/room { Room }
@@ -25,7 +24,7 @@ view Page() {
   <main class="bedroom dark">
     <div class="picture">
       <Room nell={play.current.map(game => pose.of(game)) else :listening}>
-        <ChalkFilter is_by_nell={play.current?.night() == her_night}/>
+        <ChalkFilter is_by_nell={play.current?.is_her_night() else false}/>
         <Mural
           marks={play.current.map(game => wall.marks(game)) else sample}
           names={play.current?.names() else Names()}

@@ -4,7 +4,7 @@ import json { Json }
 import unicode
 
 import ./beats { Beat, Correction, Idea }
-import ./calendar { Evening, Night }
+import ./calendar { Evening, Night, her_night }
 import ./cast { Cast }
 import ./details { Detail, Trouble, part_count }
 import ./names { Animal, Names, is_allowed }
@@ -208,7 +208,7 @@ fn Game.go_on(edit self) -> Bool {
 }
 
 fn after_a_line(tale: Tale) -> Stage {
-  if tale.next_part() == :companion { :told } else { :telling }
+  if tale.is_between_stories() { :told } else { :telling }
 }
 
 pub fn Game.night(self) -> Night {
@@ -218,6 +218,8 @@ pub fn Game.night(self) -> Night {
     @tale.next_night()
   }
 }
+
+pub fn Game.is_her_night(self) -> Bool { @night() == her_night }
 
 pub fn Game.evening(self) -> Evening { calendar.evening(@tale.trouble, @night()) }
 

@@ -120,11 +120,14 @@ pub spec fn Tale.is_like(self, other: Tale) -> Bool {
     and @exchanges == other.exchanges
 }
 
-// The words for a detail that's told as line `i`. A night's first line brings in its companion and
-// its third the danger, and only the lines after those have blanks for them.
+// A story's opening brings in its companion, its place and its danger. Only the lines after those
+// have blanks for the characters.
+const opening_lines = Int(Part.danger) + 1
+
+// The words for a detail that's told as line `i`.
 spec fn words_at(beats: [Beat], i: Int, detail: Detail, names: Names) -> Str {
   start = i - i % part_count
-  if i - start < 3 { return names.fill(parent.line(detail)) }
+  if i - start < opening_lines { return names.fill(parent.line(detail)) }
   cast = Cast { companion: beats[start].line.detail, danger: beats[start + 2].line.detail, names }
   cast.fill(parent.line(detail))
 }
@@ -135,9 +138,16 @@ pub fn Tale.new(trouble: Trouble) -> Tale {
 
 pub fn Tale.is_finished(self) -> Bool { @beats.size == all_beats }
 
+// How far you've got: this many whole stories, and this many lines into the next.
+pub fn Tale.stories_told(self) -> Int { @beats.size / part_count }
+fn Tale.lines_into_story(self) -> Int { @beats.size % part_count }
+
+// This holds before the first story too, and after the last.
+pub fn Tale.is_between_stories(self) -> Bool { @lines_into_story() == 0 }
+
 // The night and the part that the next line will belong to.
-pub fn Tale.next_night(self) -> Night { @beats.size / part_count + 1 }
-pub fn Tale.next_part(self) -> Part { Part.all[@beats.size % part_count] }
+pub fn Tale.next_night(self) -> Night { @stories_told() + 1 }
+pub fn Tale.next_part(self) -> Part { Part.all[@lines_into_story()] }
 
 pub fn Tale.beats_of(self, night: Night) -> List<Beat> {
   @beats.filter(beat => beat.line.night == night)
@@ -201,7 +211,7 @@ fn Tale.changes_tried(self) -> Int {
     beat.line.night == @next_night() and beat.reply is :accepts(_) | :corrects(_)
   })
 
-  @beats[@beats.size - @beats.size % part_count..].count(beat => beat.reply is not :listens)
+  @beats[@beats.size - @lines_into_story()..].count(beat => beat.reply is not :listens)
 }
 
 pub fn Tale.weigh(self, from: Detail, to: Detail) -> Change {
@@ -291,12 +301,7 @@ fn Tale.line_for(self, detail: Detail) -> Line {
   claim result.words == words_at(@beats, @beats.size, detail, @names_on(@next_night()))
 
   night = @next_night()
-  if Int(detail.part) < 3 {
-    proof opening_has_no_characters(detail)
-  } else {
-    proof cast_so_far(self)
-  }
-
+  proof cast_fits_the_line(self, detail)
   Line { night, detail, words: @cast_on(night).fill(parent.line(detail)) }
 }
 
@@ -315,8 +320,8 @@ pub fn Tale.can_ask(self, question: Question) -> Bool {
       and @beats.size % part_count == 0
       and questions.is_open(self, @beats.size / part_count, question))
 
-  if @beats.is_empty() or @beats.size % part_count != 0 { return false }
-  questions.obstacle(self, @beats.size / part_count, question) is none
+  if @stories_told() == 0 or not @is_between_stories() { return false }
+  questions.obstacle(self, @stories_told(), question) is none
 }
 
 // Asks her something after tonight's story. It does nothing, and returns false, if that's closed.
@@ -340,7 +345,7 @@ pub fn Tale.ask(edit self, question: Question) -> ignorable Bool {
   }
 
   if not @can_ask(question) { return false }
-  night = @beats.size / part_count
+  night = @stories_told()
   answer = questions.answer(self, night, question)
   if answer is :suggests(wish) { @ideas.push(Idea { night, detail: wish }) }
   @exchanges.push(Exchange { night, question, answer })
@@ -348,7 +353,7 @@ pub fn Tale.ask(edit self, question: Question) -> ignorable Bool {
 }
 
 // Names are given before a night's first line, so that an animal has one name all through a story.
-pub fn Tale.is_time_for_names(self) -> Bool { not @is_finished() and @next_part() == :companion }
+pub fn Tale.is_time_for_names(self) -> Bool { not @is_finished() and @is_between_stories() }
 
 // It does nothing, and returns false, if it isn't the time for it or the name is refused.
 pub fn Tale.name(edit self, animal: Animal, typed: Str) -> ignorable Bool {

@@ -47,11 +47,7 @@ pub fn marks(game: Game) -> List<Mark> {
     }
   }
 
-  match game.stage {
-    :listening(count) => hers(game.tale)[..count]
-    :talking | :morning => hers(game.tale)
-    else => your_marks(game)
-  }
+  if game.is_her_night() { hers(game.tale)[..game.parts_retold()] } else { your_marks(game) }
 }
 
 fn your_marks(game: Game) -> List<Mark> {

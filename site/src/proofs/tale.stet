@@ -1,7 +1,7 @@
 part of tale
 
 proof fn opening_has_no_characters(detail: Detail) {
-  require Int(detail.part) < 3
+  require Int(detail.part) < opening_lines
   claim not has_characters(parent.line(detail))
 
   // The build has already looked through the lines.
@@ -11,12 +11,24 @@ proof fn opening_has_no_characters(detail: Detail) {
 proof fn cast_so_far(tale: Tale) {
   spec start = tale.beats.size - tale.beats.size % part_count
 
-  require tale.beats.size % part_count >= 3
+  require tale.beats.size % part_count >= opening_lines
 
   claim tale.cast_on(tale.next_night()) == Cast {
     companion: tale.beats[start].line.detail,
     danger: tale.beats[start + 2].line.detail,
     names: tale.names_on(tale.next_night()),
+  }
+}
+
+proof fn cast_fits_the_line(tale: Tale, detail: Detail) {
+  require not tale.is_finished() and detail.part == tale.next_part()
+  claim tale.cast_on(tale.next_night()).fill(parent.line(detail))
+    == words_at(tale.beats, tale.beats.size, detail, tale.names_on(tale.next_night()))
+
+  if Int(detail.part) < opening_lines {
+    opening_has_no_characters(detail)
+  } else {
+    cast_so_far(tale)
   }
 }
 

@@ -15,7 +15,7 @@ import ./transcript { Today, Transcript }
 
 pub view Bedside(game: Game) {
   // A conversation scrolls to its end at every move, but the last two pages are read from the top.
-  is_conversation = game.stage is not :talking | :morning
+  is_conversation = not game.has_talked()
 
   <header>
     <Heading night={game.night()} is_over={game.stage == :morning}/>
@@ -26,7 +26,7 @@ pub view Bedside(game: Game) {
     role="log"
     tabindex="0"
     aria-label="Tonight"
-    key={(game.night(), game.stage == :talking, game.stage == :morning)}
+    key={(game.night(), game.has_talked(), game.stage == :morning)}
     follow={if is_conversation { play.moves_made }}
   >
     match game.stage {
@@ -36,7 +36,9 @@ pub view Bedside(game: Game) {
         <Today game={game}/>
         <HerTelling game={game}/>
       }
-      :talking => <WhatSheTook game={game}/>
+      :talking => <WhatSheTook game={game}>
+        view heading(label) { <h3 class="taken-from">{label}</h3> }
+      </WhatSheTook>
       :morning => <Morning game={game}/>
     }
   </div>
@@ -48,16 +50,19 @@ pub view Bedside(game: Game) {
       :interrupted => <GoOn label="Rub it out, and tell it her way"/>
       :told => <GoOn label="Turn out the light"/>
       :lights_out => <Asking game={game}><GoOn label="Good night, Nell"/></Asking>
-      :listening(0) => <GoOn label="Sit in the listening place"/>
-      :listening(count) => <GoOn
-        label={if count < part_count { "And then?" } else { "Say nothing, and wait" }}
-      />
+      :listening(_) => <GoOn label={prompt(game.parts_retold())}/>
       :talking => <GoOn label="Tuck her in"/>
       :morning => <button class="primary" on.click={await play.ask_to_begin("Begin again?")}>
         "Begin again, with a different trouble"
       </button>
     }
   </footer>
+}
+
+// What you can do while she tells it.
+fn prompt(parts_retold: Int) -> Str {
+  if parts_retold == 0 { return "Sit in the listening place" }
+  if parts_retold < part_count { "And then?" } else { "Say nothing, and wait" }
 }
 
 view Heading(night: calendar.Night, is_over: Bool) {

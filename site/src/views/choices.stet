@@ -36,7 +36,7 @@ pub view Choices(game: Game) {
   </div>
   if last is not none {
     <button class="link rest" on.click={play.make(:tell_the_rest)}>
-      if tale.next_part() == :companion {
+      if tale.is_between_stories() {
         "Tell it all like last time"
       } else {
         "Tell the rest like last time"

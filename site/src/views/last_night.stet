@@ -27,8 +27,8 @@ fn credit(piece: Piece) -> Text {
   }
 }
 
-// In the notebook its headings come under the night's.
-pub view WhatSheTook(game: Game, is_in_notebook: Bool = false) {
+// The caller draws the heading over each lesson, since it knows what level that comes at.
+pub view WhatSheTook(game: Game, heading: view(Text)) {
   trouble = game.tale.trouble
   story = retelling.her_story(game.tale)
   cast = retelling.her_cast(game.tale)
@@ -43,12 +43,7 @@ pub view WhatSheTook(game: Game, is_in_notebook: Bool = false) {
   </Nell>
   for i, piece in story key i {
     if not lesson_parts.has(piece.detail.part) { continue }
-    label = cast.fill(parent.label(piece.detail))
-    if is_in_notebook {
-      <h4 class="taken-from">{label}</h4>
-    } else {
-      <h3 class="taken-from">{label}</h3>
-    }
+    heading(cast.fill(parent.label(piece.detail)))
     <Nell>{lessons.lesson(piece.detail, trouble, game.tale.has_told(piece.detail))}</Nell>
   }
 }

@@ -117,7 +117,11 @@ view Tellings(game: Game) {
     <article>
       <NightTitle night={her_night}/>
       <HerTelling game={game}/>
-      if game.has_talked() { <WhatSheTook game={game} is_in_notebook={true}/> }
+      if game.has_talked() {
+        <WhatSheTook game={game}>
+          view heading(label) { <h4 class="taken-from">{label}</h4> }
+        </WhatSheTook>
+      }
     </article>
   }
   for night in reverse 1..=nights {
