@@ -4,18 +4,32 @@ import ./details { Detail }
 import ./names { Animal, Names }
 import ./people { Character }
 
-pub data Cast { companion: Detail = :fox, danger: Detail = :dragon, names: Names = Names() }
+// What can be the danger. `detail` is the choice that brings it into the story.
+pub table Monster | detail: Detail | word: Str {
+  dragon          | :dragon        | "Dragon"
+  giant           | :giant         | "Giant"
+  storm           | :storm         | "Storm"
+}
+
+pub fn Monster.from_detail(detail: Detail) -> Monster? {
+  claim if result is some(monster) { monster.detail == detail }
+  claim (result is not none) == (detail.part == :danger)
+
+  Monster.all.first_where(it => it.detail == detail)
+}
+
+pub data Cast { companion: Animal = :fox, danger: Monster = :dragon, names: Names = Names() }
 
 // The cast after these details have been told, in this order.
 pub fn Cast.of(details: [Detail], names: Names) -> Cast {
-  claim result.companion == (details.last_where(it => it.part == :companion) else :fox)
-  claim result.danger == (details.last_where(it => it.part == :danger) else :dragon)
+  claim result.companion.detail == (details.last_where(it => it.part == :companion) else :fox)
+  claim result.danger.detail == (details.last_where(it => it.part == :danger) else :dragon)
   claim result.names == names
 
   var cast = Cast { names }
   for detail in details {
-    if detail.part == :companion { cast.companion = detail }
-    if detail.part == :danger { cast.danger = detail }
+    if Animal.from_detail(detail) is some(animal) { cast.companion = animal }
+    if Monster.from_detail(detail) is some(monster) { cast.danger = monster }
   }
 
   cast
@@ -27,9 +41,9 @@ pub fn Cast.fill(self, script: Str) -> Text {
 
   @names.fill(
     script
-      .replace("[companion]", name(@companion))
-      .replace("[danger]", "the {name(@danger)}")
-      .replace("[Danger]", "The {name(@danger)}")
+      .replace("[companion]", @mention(:companion))
+      .replace("[danger]", @mention(:danger))
+      .replace("[Danger]", @title(:danger))
   )
 }
 
@@ -37,25 +51,20 @@ pub fn has_characters(script: Str) -> Bool {
   script.contains("[companion]") or script.contains("[danger]") or script.contains("[Danger]")
 }
 
-pub fn Cast.animal(self) -> Animal {
-  Animal.from_name(@companion.name) else panic("only an animal is a companion")
+// As it's written in the middle of a sentence.
+pub fn Cast.mention(self, character: Character) -> Text {
+  match character {
+    :companion => @names.word_for(@companion)
+    :danger => "the {@danger.word}"
+  }
 }
-
-pub fn Cast.mention(self, character: Character) -> Text { @fill("[{character.name}]") }
 
 // As it's written at the start of a sentence.
 pub fn Cast.title(self, character: Character) -> Text {
-  @fill(if character == :companion { "[companion]" } else { "[Danger]" })
-}
-
-table name(character: Detail) -> Str {
-  :fox    => "[fox]"
-  :bear   => "[bear]"
-  :owl    => "[owl]"
-  :dragon => "Dragon"
-  :giant  => "Giant"
-  :storm  => "Storm"
-  else    => ""
+  match character {
+    :companion => @names.word_for(@companion)
+    :danger => "The {@danger.word}"
+  }
 }
 
 test "the blanks are filled with the latest characters" {

@@ -1,14 +1,24 @@
-// What Fox, Bear and Owl are called. The script has a blank for each: [fox], [bear] and [owl].
+// What Fox, Bear and Owl are called.
 import unicode
 
+import ./details { Detail }
 import ./people { Person }
 
 pub const max_characters = 12
 
-pub table Animal | usual_word: Str {
-  fox            | "Fox"
-  bear           | "Bear"
-  owl            | "Owl"
+// Who can be the companion. `detail` is the choice that brings it into the story, and `blank` is
+// where the script wants this very animal's word, whoever the companion is.
+pub table Animal | detail: Detail | blank: Str | usual_word: Str {
+  fox            | :fox           | "[fox]"    | "Fox"
+  bear           | :bear          | "[bear]"   | "Bear"
+  owl            | :owl           | "[owl]"    | "Owl"
+}
+
+pub fn Animal.from_detail(detail: Detail) -> Animal? {
+  claim if result is some(animal) { animal.detail == detail }
+  claim (result is not none) == (detail.part == :companion)
+
+  Animal.all.first_where(it => it.detail == detail)
 }
 
 // Why a name is refused.
@@ -59,7 +69,10 @@ pub fn Names.is_named(self, animal: Animal) -> Bool { @word_for(animal) != anima
 
 // No name has a bracket in it, so none can be taken for a blank.
 pub fn Names.fill(self, script: Str) -> Text {
-  script.replace("[fox]", @fox).replace("[bear]", @bear).replace("[owl]", @owl)
+  script
+    .replace(Animal.fox.blank, @fox)
+    .replace(Animal.bear.blank, @bear)
+    .replace(Animal.owl.blank, @owl)
 }
 
 // That one animal has this name, and the others are called what they were before.

@@ -3,7 +3,7 @@ import unicode
 
 import ./beats { Beat, Correction, Idea, Line, Reply, are_alike, attachment, hearts_ignore_words }
 import ./calendar { Night, her_night, your_nights }
-import ./cast { Cast, has_characters }
+import ./cast { Cast, Monster, has_characters }
 import ./details { Detail, Part, Trouble, is_small_change, part_count }
 import ./ideas
 import ./names { Animal, Names, is_allowed }
@@ -125,11 +125,12 @@ pub spec fn Tale.is_like(self, other: Tale) -> Bool {
 const opening_lines = Int(Part.danger) + 1
 
 // The words for a detail that's told as line `i`.
-spec fn words_at(beats: [Beat], i: Int, detail: Detail, names: Names) -> Str {
+spec fn words_at(beats: [Beat], i: Int, detail: Detail, names: Names) -> Str? {
   start = i - i % part_count
   if i - start < opening_lines { return names.fill(parent.line(detail)) }
-  cast = Cast { companion: beats[start].line.detail, danger: beats[start + 2].line.detail, names }
-  cast.fill(parent.line(detail))
+  companion = try Animal.from_detail(beats[start].line.detail)
+  danger = try Monster.from_detail(beats[start + Int(Part.danger)].line.detail)
+  Cast { companion, danger, names }.fill(parent.line(detail))
 }
 
 pub fn Tale.new(trouble: Trouble) -> Tale {

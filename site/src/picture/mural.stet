@@ -84,8 +84,8 @@ fn description(marks: [Mark], names: Names) -> Text {
   cast = Cast.of(details, names)
   labels = details.map(detail => {
     label = cast.fill(parent.label(detail))
-    is_name = detail.part == :companion and names.is_named(cast.animal())
-    if is_name { "{label} the {detail.name}" } else { label }
+    is_name = detail.part == :companion and names.is_named(cast.companion)
+    if is_name { "{label} the {cast.companion.name}" } else { label }
   })
 
   (["A flying bed, drawn in chalk"] + labels).join(". ") + "."

@@ -13,11 +13,10 @@ proof fn cast_so_far(tale: Tale) {
 
   require tale.beats.size % part_count >= opening_lines
 
-  claim tale.cast_on(tale.next_night()) == Cast {
-    companion: tale.beats[start].line.detail,
-    danger: tale.beats[start + 2].line.detail,
-    names: tale.names_on(tale.next_night()),
-  }
+  spec cast = tale.cast_on(tale.next_night())
+  claim cast.companion.detail == tale.beats[start].line.detail
+  claim cast.danger.detail == tale.beats[start + Int(Part.danger)].line.detail
+  claim cast.names == tale.names_on(tale.next_night())
 }
 
 proof fn cast_fits_the_line(tale: Tale, detail: Detail) {

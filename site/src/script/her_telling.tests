@@ -3,6 +3,7 @@ import random
 import ../cast { Cast }
 import ../details { Trouble }
 import ../helpers/hearing { unheard_words }
+import ../names { Animal }
 import ./nell
 
 // This parent is often stopped. Half of the changes are at random, and half go toward her trouble.
@@ -36,7 +37,7 @@ fn suggested(tale: Tale, detail: Detail) -> List<Text> {
 
 // She may name any companion that you've told of.
 fn companions(tale: Tale) -> List<Text> {
-  found = Detail.all.filter(it => it.part == :companion and not told(tale, it).is_empty())
+  found = Animal.all.filter(it => not told(tale, it.detail).is_empty())
   found.map(companion => Cast { companion }.fill("[companion]"))
 }
 

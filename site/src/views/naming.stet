@@ -21,7 +21,7 @@ pub view OfferToName(game: Game) {
         <h3 id="naming">"Who gets a name?"</h3>
         <button class="link back" on.click={show(false)}>"Never mind"</button>
       </div>
-      <NameForm names={game.names()} usual={game.cast().animal()}/>
+      <NameForm names={game.names()} usual={game.cast().companion}/>
     </dialog.Dialog>
   }
 }
