@@ -58,7 +58,7 @@ test "someone who has no save is never told that it couldn't be read" {
   }
 }
 
-test "a save with a name too many still opens" {
+test "a save with a field too many still opens" {
   tab = open_game(:guilty, nights(3))
   whole = stored_text(tab) else panic("nothing is saved")
   store_text(tab, whole.replace(`"moves"`, `"note":1,"moves"`))

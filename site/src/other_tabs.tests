@@ -56,7 +56,7 @@ test "a guess in a tab that hasn't heard of tonight's guess only brings it up to
   expect look_at_questions(tab, ["Who is the Dragon like?"]) == everybody[..5] + ["She said no."]
 }
 
-test "a question in another tab shuts the names in this one" {
+test "a question in another tab shuts the list of people in this one" {
   first = open_game(:guilty, until_dark(2))
   second = open_tab("/")
   press(first, "Ask her one thing")

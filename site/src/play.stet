@@ -9,7 +9,7 @@ import ./game { Game, Move, Save }
 data Bookmark { save: Save? = none }
 Bookmark is Json
 
-// A name that's garbled gets skipped, so a damaged save could pass for one with nothing in it.
+// A JSON field whose key is garbled gets skipped, so a damaged save could pass for an empty one.
 fn read_bookmark(text: Str) -> Bookmark? {
   found = try json.try_decode<Bookmark>(text)
   if found.save is some(save) and not save.moves.is_empty() { return found }

@@ -30,7 +30,7 @@ test "a right guess is the night's one question, and that character stays known 
   expect open_guesses(tale, :companion) == [] and open_guesses(tale, :danger).size == 6
 }
 
-test "a wrong guess closes the next night, and that name for that character alone" {
+test "a wrong guess closes the next night, and that person for that character alone" {
   var tale = settled(:guilty, 2)
   expect ask(edit tale, :guess(:companion, :mr_bell)) == :no
   tell_night(edit tale, [])

@@ -7,10 +7,10 @@ pub const max_hearts = 5
 pub type Hearts = Int where 0 <= it <= max_hearts
 
 // `room` is how much she can put up with after such a day.
-pub table Mood | room: Int {
-  hard         | 2
-  ordinary     | 4
-  good         | 5
+pub table Mood | title: Str        | room: Int {
+  hard         | "A hard day"      | 2
+  ordinary     | "An ordinary day" | 4
+  good         | "A good day"      | 5
 }
 
 // What happened today may have left her curious about one part of the story, or needing it to stay

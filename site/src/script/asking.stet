@@ -20,7 +20,7 @@ pub table description(person: Person) -> Str {
   :theo    => "has a wobbly tooth"
 }
 
-// The start of a guess, which a name finishes.
+// The start of a guess, which a person finishes.
 pub fn guess_about(character: Character, cast: Cast) -> Text {
   "Is {cast.mention(character)} a bit like"
 }
@@ -77,8 +77,8 @@ pub fn why_closed(obstacle: Obstacle, tale: Tale, night: Night) -> Text {
     :hard_day => "She has no opinions after a hard day."
     :has_suggested => "She has made a suggestion tonight."
     :strangers_in(topic) => {
-      names = questions.strangers_in(tale, topic).map(character => cast.mention(character))
-      "Work out {names.join(" and ")} first."
+      strangers = questions.strangers_in(tale, topic).map(character => cast.mention(character))
+      "Work out {strangers.join(" and ")} first."
     }
   }
 }

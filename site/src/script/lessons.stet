@@ -15,9 +15,11 @@ pub const keeping_it_in = "It's only a story. But I did think some things."
 pub fn lesson(detail: Detail, trouble: Trouble, was_told: Bool) -> Text {
   if not was_told and without_your_line(detail, trouble) is some(words) { return words }
   script(detail, trouble)
-    .replace("[friend]", people.name(stand_in(trouble, :companion)))
-    .replace("[other]", people.name(stand_in(trouble, :danger)))
 }
+
+// By now she's talking about school, so she names the people whom the two characters stand for.
+fn real_companion(trouble: Trouble) -> Str { people.name(stand_in(trouble, :companion)) }
+fn real_danger(trouble: Trouble) -> Str { people.name(stand_in(trouble, :danger)) }
 
 // The usual words for these lean on your line, which she hasn't heard if she only suggested them.
 table without_your_line(detail: Detail, trouble: Trouble) -> Str? {
@@ -26,16 +28,16 @@ table without_your_line(detail: Detail, trouble: Trouble) -> Str? {
   _       | _         => none
 }
 
-table script(detail: Detail, trouble: Trouble) -> Str {
+table script(detail: Detail, trouble: Trouble) -> Text {
   :wicked      | _          => "Some people are just horrible, and you have to wait until you're in a different class."
   :greedy      | _          => "If you've got a friend you have to watch out, because somebody will take them."
   :furious     | _          => "When people are cross, it has to land on somebody."
   :watching    | :left_out  => "Marnie does a lot of standing near people. I do that too."
-  :watching    | _          => "[other] is always looking. So I have to be careful all the time."
+  :watching    | _          => "{real_danger(trouble)} is always looking. So I have to be careful all the time."
   :showing_off | :picked_on => "Callum's brother is bigger than Callum. I think it goes down in a line."
-  :showing_off | _          => "I expect [other] just likes making me feel small."
+  :showing_off | _          => "I expect {real_danger(trouble)} just likes making me feel small."
   :searching   | :guilty    => "Mr Bell keeps looking at the place on his desk. He misses it."
-  :searching   | _          => "Maybe [other] has lost something. I don't see what that's got to do with me."
+  :searching   | _          => "Maybe {real_danger(trouble)} has lost something. I don't see what that's got to do with me."
   :lonely      | :left_out  => "Marnie isn't stealing Priya. She just didn't have anybody. I know what that's like now."
   :lonely      | :picked_on => "Maybe Callum's lonely. So I suppose it's mean of me to mind."
   :lonely      | :guilty    => "Mr Bell might be lonely. That makes my tummy feel worse."
@@ -47,14 +49,14 @@ table script(detail: Detail, trouble: Trouble) -> Str {
   :sad         | :guilty    => "Mr Bell isn't hunting for me. He's sad, because it was his mum's. I'm not scared of sad."
 
   :hide        | _          => "If you keep really quiet, it goes past. You just have to do it every day."
-  :pillow      | _          => "It's [friend]'s job to do something. I'll wait until [friend] does."
-  :flee        | _          => "If I see [other] coming, I can go round by the bins."
+  :pillow      | _          => "It's {real_companion(trouble)}'s job to do something. I'll wait until {real_companion(trouble)} does."
+  :flee        | _          => "If I see {real_danger(trouble)} coming, I can go round by the bins."
   :wave        | :left_out  => "I could do a wave at Marnie. You don't have to say anything, with a wave."
-  :wave        | _          => "If I wave and look cheerful, [other] might think everything's fine."
+  :wave        | _          => "If I wave and look cheerful, {real_danger(trouble)} might think everything's fine."
   :hold_hands  | :picked_on => "Theo's scared as well. We could be scared next to each other."
-  :hold_hands  | _          => "If I hold on to [friend] the whole time, nothing else can happen."
+  :hold_hands  | _          => "If I hold on to {real_companion(trouble)} the whole time, nothing else can happen."
   :peek        | :guilty    => "I could look at Mr Bell when he does the register. I've been looking at his shoes."
-  :peek        | _          => "I can see [other] from behind the shed, and nobody can see me."
+  :peek        | _          => "I can see {real_danger(trouble)} from behind the shed, and nobody can see me."
   :invite      | :left_out  => "You can just ask. It's only six words. I counted."
   :invite      | :picked_on => "If I'm nice enough to Callum, and let him have a go of everything, he might stop."
   :invite      | :guilty    => "If I'm extra friendly to Mr Bell, it might sort of cancel out."
@@ -73,7 +75,7 @@ table script(detail: Detail, trouble: Trouble) -> Str {
   :light_on    | :picked_on => "You'd be there, if I ever did want to say the rest."
   :light_on    | _          => "It's nice that you wait up. You can't come to school, though."
   :letter      | :guilty    => "You can say a bit of sorry with a picture, if you can't with your mouth."
-  :letter      | _          => "I could do [other] a picture. Then I wouldn't have to talk about it."
+  :letter      | _          => "I could do {real_danger(trouble)} a picture. Then I wouldn't have to talk about it."
   :make_room   | :left_out  => "Priya can have two friends, and I'm still one of them. Nobody falls off."
   :make_room   | :picked_on => "I have to let Callum join in, even when I don't want to."
   :make_room   | :guilty    => "Everybody can be friends at the end, and nobody needs to know who did what."

@@ -134,13 +134,7 @@ pub fn after_protest(correction: Correction, trouble: Trouble) -> Str {
 
 // Everything besides her attachment that went into her answer.
 pub fn circumstances(change: Change, day: Day) -> List<Text> {
-  var found: List<Text> = [
-    match day.mood {
-      :hard => "a hard day"
-      :ordinary => "an ordinary day"
-      :good => "a good day"
-    },
-  ]
+  var found: List<Text> = [day.mood.title.lower_ascii()]
   if day.focus == :wonders(change.part) { found.push("curious about this part") }
   if day.focus == :clings(change.part) { found.push("clinging to this part") }
   if change.step == :big { found.push("a big leap") }

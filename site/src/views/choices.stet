@@ -10,7 +10,7 @@ import ../script/parent
 import ../temper { Day, Step }
 import ./naming { OfferToName }
 import ./speech { HeartRow }
-import ./transcript { verdict, weather }
+import ./transcript { weather }
 
 pub view Choices(game: Game) {
   tale = game.tale
@@ -49,7 +49,7 @@ pub view Choices(game: Game) {
 view Outlook(day: Day, part: Part) {
   <p class="outlook {day.mood.name}">
     <Icon name={weather(day.mood)}/>
-    <span>{verdict(day.mood)}</span>
+    <span>{day.mood.title}</span>
     if day.focus == :wonders(part) { <span class="curious">"She's curious about this part"</span> }
     if day.focus == :clings(part) { <span class="clinging">"She's clinging to this part"</span> }
   </p>

@@ -30,7 +30,7 @@ pub view LightsOut(game: Game) {
   </div>
 }
 
-type Menu = shut | subjects | names(Character)
+type Menu = shut | subjects | people(Character)
 
 // `children` is the way to go on without asking.
 pub view Asking(game: Game, children: view()) {
@@ -52,13 +52,13 @@ pub view Asking(game: Game, children: view()) {
       </div>
     }
     :subjects => <Picker title="What will you ask?" on.back={show(:shut)}>
-      <Subjects game={game} on.guess={show(:names(value))}/>
+      <Subjects game={game} on.guess={show(:people(value))}/>
     </Picker>
-    :names(character) => <Picker
+    :people(character) => <Picker
       title="{asking.guess_about(character, game.cast())}…"
       on.back={show(:shut)}
     >
-      <Names game={game} character={character}/>
+      <People game={game} character={character}/>
     </Picker>
   }
 }
@@ -130,7 +130,7 @@ view Subjects(game: Game, on.guess: Character) {
   </div>
 }
 
-view Names(game: Game, character: Character) {
+view People(game: Game, character: Character) {
   <div class="choices">
     for person in Person.all {
       <Option

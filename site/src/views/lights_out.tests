@@ -48,7 +48,7 @@ test "nothing is open once she has turned to the wall" {
     == "You can't ask her anything while she's turned to the wall."
 }
 
-test "a double click neither picks a name, nor says good night on backing out" {
+test "a double click neither picks a person, nor says good night on backing out" {
   tab = open_game(:guilty, until_dark(2))
   before = stored_text(tab)
   press(tab, "Ask her one thing")
@@ -67,7 +67,7 @@ test "Enter or Escape backs out without asking" {
 }
 
 // Night 1 has the tip as well, night 3 has a suggestion, and night 8 has her longest whisper.
-test "on a small phone, her whisper is in view as you pick a name, and then her answer is" {
+test "on a small phone, her whisper is in view as you pick a person, and then her answer is" {
   set_time_limit(2m)
   (trouble, night) = each(
     (Trouble.guilty, 4),

@@ -33,7 +33,7 @@ pub view Today(game: Game) {
   evening = game.evening()
 
   <section class="today {evening.mood.name}">
-    <h3><Icon name={weather(evening.mood)}/>{verdict(evening.mood)}</h3>
+    <h3><Icon name={weather(evening.mood)}/>{evening.mood.title}</h3>
     <p>{evening.note}</p>
   </section>
 
@@ -45,12 +45,6 @@ pub table weather(mood: Mood) -> icons.Drawing {
   :hard     => icons.cloud_rain
   :ordinary => icons.cloud_sun
   :good     => icons.sun
-}
-
-pub table verdict(mood: Mood) -> Str {
-  :hard     => "A hard day"
-  :ordinary => "An ordinary day"
-  :good     => "A good day"
 }
 
 view ToldLine(beat: Beat, trouble: Trouble, cast: Cast) {
