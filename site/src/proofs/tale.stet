@@ -19,10 +19,19 @@ proof fn cast_so_far(tale: Tale) {
   claim cast.names == tale.names_on(tale.next_night())
 }
 
+// The next line has no blank for a character, or else tonight's opening has brought them both in.
 proof fn cast_fits_the_line(tale: Tale, detail: Detail) {
+  spec start = tale.beats.size - tale.beats.size % part_count
+  spec cast = tale.cast_on(tale.next_night())
+
   require not tale.is_finished() and detail.part == tale.next_part()
-  claim tale.cast_on(tale.next_night()).fill(parent.line(detail))
-    == words_at(tale.beats, tale.beats.size, detail, tale.names_on(tale.next_night()))
+
+  claim if tale.beats.size - start < opening_lines {
+    not has_characters(parent.line(detail))
+  } else {
+    Animal.from_detail(tale.beats[start].line.detail) == cast.companion
+      and Monster.from_detail(tale.beats[start + Int(Part.danger)].line.detail) == cast.danger
+  }
 
   if Int(detail.part) < opening_lines {
     opening_has_no_characters(detail)
