@@ -14,7 +14,7 @@ pub view HerTelling(game: Game) {
 
   for i, piece in story[..game.parts_retold()] key i {
     <Nell>{her_telling.line(game.tale, piece.detail)}</Nell>
-    <p class="reasons source" class.accepted={piece.source == :her_idea}>{credit(piece)}</p>
+    <p class="source" class.her-own={piece.source == :her_idea}>{credit(piece)}</p>
   }
 }
 

@@ -44,9 +44,9 @@ pub view Asking(game: Game, children: view()) {
     :shut => {
       reasons = why_all_closed(game)
       if reasons is some(words) { <p class="closed">{words}</p> }
-      <div class="parting-words">
+      <div class="button-row">
         if reasons is none {
-          <button class="ask" on.click={show(:subjects)}>"Ask her one thing"</button>
+          <button class="secondary" on.click={show(:subjects)}>"Ask her one thing"</button>
         }
         children()
       </div>

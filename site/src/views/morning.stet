@@ -44,7 +44,7 @@ pub view Morning(game: Game) {
 }
 
 view WhoWasWho(cast: Cast, tale: Tale) {
-  <section class="today who">
+  <section class="who">
     for character in Character.all {
       person = people.stand_in(tale.trouble, character)
       name = people.name(person)

@@ -66,9 +66,9 @@ view NameForm(names: Names, usual: Animal) {
       />
     </label>
     <p id="complaint" role="alert">{@complaint}</p>
-    <div class="parting-words">
+    <div class="button-row">
       if names.is_named(@animal) {
-        <button type="button" class="ask" on.click={give(@animal.usual_word)}>
+        <button type="button" class="secondary" on.click={give(@animal.usual_word)}>
           "Clear the name"
         </button>
       }

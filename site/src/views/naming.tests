@@ -125,7 +125,7 @@ test "the longest names fit a small phone, in the dialog, the choices and the qu
   press(tab, "Give a name")
   expect try_name(tab, "R2D2") != ""
   expect_room_for_choices(tab, within: ".naming")
-  expect_room_for(tab, ["input", "#complaint", ".naming .ask", ".naming .primary"])
+  expect_room_for(tab, ["input", "#complaint", ".naming .secondary", ".naming .primary"])
   press(tab, "Never mind")
 
   for label in [
