@@ -28,6 +28,20 @@ test "the first night is built from your choices" {
   expect tab.texts(css("h2")) == ["Tuesday night 2 of 14"]
 }
 
+test "README.md's example goes as shown, whichever trouble she has" {
+  tab = open_game(each(Trouble.all), [])
+  choose(tab, [
+    "Fox", "Over the sea", "The Dragon", "It's just wicked", "She hides", "It was all a dream",
+  ])
+  for label in ["Turn out the light", "Good night, Nell"] { press(tab, label) }
+  choose(tab, ["Fox", "Over the forest"])
+  expect last_said(tab) == "Mind the pointy ones."
+  choose(tab, ["The Dragon", "It's furious", "They fly away"])
+  expect tab.texts(css(".reasons strong")) == ["She lets it in", "She lets it in", "She holds on"]
+  expect last_said(tab)
+    == "You keep changing things! Last night you said, So Nell hid under the quilt, and kept very quiet until the Dragon had gone by."
+}
+
 test "the choices show what was told last time, how she loves it, and how far off the others are" {
   tab = open_game(:left_out, nights(2))
   choose(tab, ["Fox", "Over the sea", "The Dragon"])
