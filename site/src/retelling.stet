@@ -135,6 +135,7 @@ fn best_loved(tale: Tale, part: Part) -> Detail {
 
   var best = tale.beats[Int(part)].line.detail
   for at, beat in tale.beats {
+    // Of the versions heard so far, this has the most hearts, and was heard last of any that tie.
     invariant any heard in 0..tale.beats.size { wins_from(heard, best, tale, at) }
     invariant every earlier in tale.beats[..at] {
       if earlier.line.detail.part == part {
